@@ -3,6 +3,7 @@
 
 pub module
 
+import ./src/depth_first { depth_first_order }
 import ./src/graphs
 import ./src/orders
 import ./src/plans
@@ -16,7 +17,36 @@ pub type OrderError = orders.OrderError
 pub type Plan = plans.Plan
 pub type Step = plans.Step
 
+// Finds an order with a low peak.
+pub fn plan(graph: Graph) -> Plan {
+  best_plan(graph, schedule_proposal(graph, order_as_added(graph)))
+}
+
+// Like `plan`, but keeps your order unless it finds one with a lower peak.
+pub fn improve(graph: Graph, order: [NodeId]) -> Plan fails OrderError {
+  var best = plans.schedule(graph, order)
+  keep_if_better(edit best, graph, order_as_added(graph))
+  best_plan(graph, best)
+}
+
 // Plans the releases for an order of your own, and leaves the order as it is.
 pub fn plan_in_order(graph: Graph, order: [NodeId]) -> Plan fails OrderError {
   plans.schedule(graph, order)
 }
+
+fn best_plan(graph: Graph, take best: Plan) -> Plan {
+  keep_if_better(edit best, graph, depth_first_order(graph))
+  best
+}
+
+fn keep_if_better(edit best: Plan, graph: Graph, order: [NodeId]) {
+  candidate = schedule_proposal(graph, order)
+  if candidate.peak < best.peak { best = candidate }
+}
+
+// The package's own orders get the same check as a user's.
+fn schedule_proposal(graph: Graph, order: [NodeId]) -> Plan {
+  plans.schedule(graph, order) catch e { panic("lowmem proposed an invalid order: {e}") }
+}
+
+fn order_as_added(graph: Graph) -> List<NodeId> { List.filled_by(graph.nodes.size, id => id) }

@@ -1,0 +1,48 @@
+import ../lowmem { Graph, improve, plan, plan_in_order }
+import ./model { expect_replays, graph_of, random_jobs, random_order }
+
+test "pages are loaded and summarized one at a time" {
+  var graph = Graph.new()
+  pages = List.filled_by(50, _ => graph.add(100))
+  summaries = pages.map(page => graph.add(1, [page]))
+  graph.request(graph.add(1, summaries))
+  expect plan(graph).peak == 150
+}
+
+test "a supplied order that can't be beaten is kept as it is" {
+  var graph = Graph.new()
+  for _ in 0..3 { _ = graph.add(7) }
+  expect improve(graph, [2, 0, 1]).order == [2, 0, 1]
+}
+
+test "an invalid order is refused, and not ignored" {
+  var graph = Graph.new()
+  for _ in 0..3 { _ = graph.add(7) }
+  expect improve(graph, [2, 0]) fails :missing(1)
+  expect improve(graph, []) fails :missing(0)
+}
+
+expect plan(Graph.new()).steps.is_empty()
+
+test "a plan replays as reported, and is no worse than the supplied order" {
+  for seed in 0..500 {
+    jobs = random_jobs(seed, seed % 20)
+    graph = graph_of(jobs)
+    supplied = random_order(jobs, seed)
+    planned = improve(graph, supplied)
+    expect_replays(jobs, planned)
+    expect planned.peak <= plan_in_order(graph, supplied).peak
+    expect planned.peak <= plan(graph).peak
+  }
+}
+
+test "sizes that add up to the largest Int don't overflow" {
+  var graph = Graph.new(), layer = [graph.add(1 << 56), graph.add(1 << 56)]
+  for _ in 0..62 {
+    layer = [graph.add(1 << 56, layer), graph.add(1 << 56, layer)]
+  }
+
+  everything = List.filled_by(graph.nodes.size, id => id)
+  _ = graph.add(1 << 56, everything, scratch_size: (1 << 56) - 1)
+  expect plan(graph).peak == Int.max_value()
+}
