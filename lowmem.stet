@@ -5,6 +5,7 @@ pub module
 
 import ./src/depth_first { depth_first_order }
 import ./src/graphs
+import ./src/greedy { Preference, greedy_order }
 import ./src/orders
 import ./src/plans
 
@@ -35,7 +36,12 @@ pub fn plan_in_order(graph: Graph, order: [NodeId]) -> Plan fails OrderError {
 }
 
 fn best_plan(graph: Graph, take best: Plan) -> Plan {
-  keep_if_better(edit best, graph, depth_first_order(graph))
+  depth_first = depth_first_order(graph)
+  keep_if_better(edit best, graph, depth_first)
+  for preference in Preference.all {
+    keep_if_better(edit best, graph, greedy_order(graph, preference, depth_first))
+  }
+
   best
 }
 
