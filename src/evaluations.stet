@@ -1,10 +1,11 @@
 // Follows an evaluation of a graph, in which each value is released as soon as it can be.
 
 import ./graphs { Graph, NodeId }
+import ./node_sets { NodeSet }
 
 pub type Evaluation {
   pub readonly graph: read Graph,
-  pub readonly done: List<Bool>,
+  pub readonly done: NodeSet,
   // For each node, how many of its inputs and how many of its consumers haven't run yet.
   inputs_left: List<Int>,
   consumers_left: List<Int>,
@@ -15,7 +16,7 @@ pub type Evaluation {
 pub fn Evaluation.new(graph: Graph) -> Evaluation {
   Evaluation {
     graph,
-    done: List.filled(graph.nodes.size, false),
+    done: NodeSet.new(graph.nodes.size),
     inputs_left: graph.nodes.map(node => Int(node.inputs.size)),
     consumers_left: graph.nodes.map(node => Int(node.consumers.size)),
     held: 0,
@@ -23,7 +24,7 @@ pub fn Evaluation.new(graph: Graph) -> Evaluation {
 }
 
 pub fn Evaluation.is_ready(self, node: NodeId) -> Bool {
-  not @done[node] and @inputs_left[node] == 0
+  not @done.has(node) and @inputs_left[node] == 0
 }
 
 pub fn Evaluation.is_needed(self, value: NodeId) -> Bool {
@@ -54,9 +55,19 @@ pub fn Evaluation.run(edit self, node: NodeId) {
   require @is_ready(node)
 
   @held += @growth(node)
-  @done[node] = true
+  @done.add(node)
   add_to_counts(edit @consumers_left, @graph.nodes[node].inputs, -1)
   add_to_counts(edit @inputs_left, @graph.nodes[node].consumers, -1)
+}
+
+// Takes back the latest run.
+pub fn Evaluation.undo(edit self, node: NodeId) {
+  require @done.has(node)
+
+  @done.remove(node)
+  add_to_counts(edit @consumers_left, @graph.nodes[node].inputs, 1)
+  add_to_counts(edit @inputs_left, @graph.nodes[node].consumers, 1)
+  @held -= @growth(node)
 }
 
 fn add_to_counts(edit counts: [Int], nodes: [NodeId], change: Int) {

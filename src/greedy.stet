@@ -60,7 +60,7 @@ fn Queue.offer(edit self, evaluation: Evaluation, node: NodeId) {
 fn Queue.credit_last_consumer(edit self, evaluation: Evaluation, value: NodeId) {
   node = evaluation.graph.nodes[value]
   for consumer in node.consumers {
-    if not evaluation.done[consumer] and @growths[consumer] is some(growth) {
+    if not evaluation.done.has(consumer) and @growths[consumer] is some(growth) {
       @push(consumer, growth - node.output_size)
     }
   }
@@ -78,7 +78,7 @@ fn Queue.push(edit self, node: NodeId, growth: Int) {
 
 fn Queue.next(edit self, evaluation: Evaluation) -> NodeId? {
   while @entries.pop(is_before) is some(entry) {
-    if not evaluation.done[entry.node] { return entry.node }
+    if not evaluation.done.has(entry.node) { return entry.node }
   }
 
   none
