@@ -15,6 +15,9 @@
 7. The search stays within the budget that I gave it.
 
 ## Other rules
+- When orders tie, the supplied one is kept, or else the order in which the nodes were added.
+- The same graph, order and budget always give the same plan. The budget counts work, and not time.
+- With a budget of 0 there is no search, so nothing is called optimal, not even the plan for an empty graph.
 - A node that lists an input twice, as in `x * x`, holds it once, and it's released once.
 - Requesting an output twice is the same as requesting it once.
 - A node that's refused leaves the graph as it was.

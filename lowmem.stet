@@ -6,8 +6,9 @@ pub module
 import ./src/depth_first { depth_first_order }
 import ./src/graphs
 import ./src/greedy { Preference, greedy_order }
-import ./src/orders
+import ./src/orders { order_as_added }
 import ./src/plans
+import ./src/searches { Search }
 
 pub type Graph = graphs.Graph
 pub type GraphError = graphs.GraphError
@@ -18,16 +19,21 @@ pub type OrderError = orders.OrderError
 pub type Plan = plans.Plan
 pub type Step = plans.Step
 
-// Finds an order with a low peak.
-pub fn plan(graph: Graph) -> Plan {
-  best_plan(graph, schedule_proposal(graph, order_as_added(graph)))
+// About a tenth of a second of searching.
+pub const default_budget = 10_000_000
+
+// Finds an order with a low peak. The budget limits the exact search's time and memory, in units of
+// about one node or edge that it looks at. A budget of 0 turns the search off.
+pub fn plan(graph: Graph, budget: Size = default_budget) -> Plan {
+  best_plan(graph, schedule_proposal(graph, order_as_added(graph)), budget)
 }
 
 // Like `plan`, but keeps your order unless it finds one with a lower peak.
-pub fn improve(graph: Graph, order: [NodeId]) -> Plan fails OrderError {
+pub fn improve(graph: Graph, order: [NodeId], budget: Size = default_budget) -> Plan
+    fails OrderError {
   var best = plans.schedule(graph, order)
   keep_if_better(edit best, graph, order_as_added(graph))
-  best_plan(graph, best)
+  best_plan(graph, best, budget)
 }
 
 // Plans the releases for an order of your own, and leaves the order as it is.
@@ -35,14 +41,26 @@ pub fn plan_in_order(graph: Graph, order: [NodeId]) -> Plan fails OrderError {
   plans.schedule(graph, order)
 }
 
-fn best_plan(graph: Graph, take best: Plan) -> Plan {
+fn best_plan(graph: Graph, take best: Plan, budget: Size) -> Plan {
   depth_first = depth_first_order(graph)
   keep_if_better(edit best, graph, depth_first)
   for preference in Preference.all {
     keep_if_better(edit best, graph, greedy_order(graph, preference, depth_first))
   }
 
-  best
+  search_below(graph, best, budget)
+}
+
+// Keeps asking for an order that beats the best one, until there's none or the budget runs out.
+fn search_below(graph: Graph, take best: Plan, budget: Size) -> Plan {
+  var search = Search.new(graph, budget)
+  loop {
+    match search.find_order(best.peak - 1, best.order) {
+      :found(order) => keep_if_better(edit best, graph, order)
+      :impossible => return Plan { ..best, is_optimal: true }
+      :out_of_budget => return best
+    }
+  }
 }
 
 fn keep_if_better(edit best: Plan, graph: Graph, order: [NodeId]) {
@@ -54,5 +72,3 @@ fn keep_if_better(edit best: Plan, graph: Graph, order: [NodeId]) {
 fn schedule_proposal(graph: Graph, order: [NodeId]) -> Plan {
   plans.schedule(graph, order) catch e { panic("lowmem proposed an invalid order: {e}") }
 }
-
-fn order_as_added(graph: Graph) -> List<NodeId> { List.filled_by(graph.nodes.size, id => id) }

@@ -18,6 +18,8 @@ pub fn depth_first_order(graph: Graph) -> List<NodeId> {
   }
 
   sinks.sort_by(sink => left_behind(graph, sink) - needs[sink])
+
+  // allow(slow-guard): it's one pass over the sinks.
   digraph.Graph.of_lists(sorted_inputs).postorder(sinks).map(id => Int(id))
 }
 

@@ -2,6 +2,7 @@
 
 import ./evaluations { Evaluation }
 import ./graphs { Graph, NodeId }
+import ./orders { positions_in }
 
 pub type Preference =
   // Run the node that adds least to the memory that's held.
@@ -46,8 +47,7 @@ fn is_before(a: Entry, b: Entry) -> Bool {
 }
 
 fn Queue.new(preference: Preference, guide: [NodeId]) -> Queue {
-  var positions_in_guide = List<Size>.filled(guide.size, 0)
-  for position, node in guide { positions_in_guide[node] = position }
+  positions_in_guide = positions_in(guide)
   Queue { preference, positions_in_guide, growths: List.filled(guide.size, none), entries: Heap() }
 }
 

@@ -36,3 +36,12 @@ pub fn check_order(graph: Graph, order: [NodeId]) fails OrderError {
 
   if done.find(false) is some(node) { fail :missing(node) }
 }
+
+pub fn order_as_added(graph: Graph) -> List<NodeId> { List.filled_by(graph.nodes.size, id => id) }
+
+// Each node's position in a valid order.
+pub fn positions_in(order: [NodeId]) -> List<Size> {
+  var positions = List<Size>.filled(order.size, 0)
+  for position, node in order { positions[node] = position }
+  positions
+}

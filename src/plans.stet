@@ -16,6 +16,8 @@ pub data Plan {
   peak_step: Size?,
   // The values that are alive during that run, including its own output, in ascending order.
   alive_at_peak: List<NodeId>,
+  // Whether a completed search has shown that no order has a lower peak.
+  is_optimal: Bool,
 }
 
 // Plans the releases for an order, and leaves the order as it is.
@@ -32,7 +34,7 @@ pub fn schedule(graph: Graph, order: [NodeId]) -> Plan fails OrderError {
   }
 
   alive_at_peak = if peak_step is some(at) { alive_after(graph, steps[..at + 1]) } else { [] }
-  Plan { order, steps, peak, peak_step, alive_at_peak }
+  Plan { order, steps, peak, peak_step, alive_at_peak, is_optimal: false }
 }
 
 // Adds the steps for the node that has just run. Only its inputs, and its own output if nothing

@@ -53,6 +53,26 @@ fn is_needed_after(jobs: [Job], ran: [Int], value: Int) -> Bool {
   jobs[value].is_requested or ids(jobs).any(id => not ran.has(id) and jobs[id].inputs.has(value))
 }
 
+// The lowest peak of any order, found by trying every ready node at every point.
+pub fn least_peak(jobs: [Job]) -> Int {
+  var known = Map<List<Int>, Int>()
+  least_peak_after(jobs, [], edit known)
+}
+
+fn least_peak_after(jobs: [Job], ran: [Int], edit known: Map<List<Int>, Int>) -> Int {
+  if known.get(ran) is some(peak) { return peak }
+  held = ran.filter(value => is_needed_after(jobs, ran, value)).sum(value => Int(jobs[value].size))
+  var peaks = List<Int>()
+  for id in ready_after(jobs, ran) {
+    rest = least_peak_after(jobs, (ran + [id]).sorted(), edit known)
+    peaks.push(max(held + jobs[id].size + jobs[id].scratch, rest))
+  }
+
+  least = peaks.min() else 0
+  known[ran] = least
+  least
+}
+
 // Carries out the steps, and expects all that a plan promises about them.
 pub fn expect_replays(jobs: [Job], plan: Plan) {
   var ran = List<Int>(), alive = List<Int>()

@@ -1,4 +1,4 @@
-import ../lowmem { Graph, improve, plan, plan_in_order }
+import ../lowmem { Graph, default_budget, improve, plan, plan_in_order }
 import ./model { expect_replays, graph_of, random_jobs, random_order }
 
 test "pages are loaded and summarized one at a time" {
@@ -25,14 +25,15 @@ test "an invalid order is refused, and not ignored" {
 expect plan(Graph.new()).steps.is_empty()
 
 test "a plan replays as reported, and is no worse than the supplied order" {
+  budget = each(0, 1000, default_budget)
   for seed in 0..500 {
     jobs = random_jobs(seed, seed % 20)
     graph = graph_of(jobs)
     supplied = random_order(jobs, seed)
-    planned = improve(graph, supplied)
+    planned = improve(graph, supplied, budget)
     expect_replays(jobs, planned)
     expect planned.peak <= plan_in_order(graph, supplied).peak
-    expect planned.peak <= plan(graph).peak
+    expect planned.peak <= plan(graph, budget: 0).peak
   }
 }
 

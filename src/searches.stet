@@ -1,0 +1,102 @@
+// The exact search. What's held depends only on which nodes have run, and not on their order. So
+// this goes depth first through those sets of nodes, and remembers the ones that led nowhere.
+
+import ./evaluations { Evaluation }
+import ./graphs { Graph, NodeId }
+import ./node_sets { NodeSet }
+import ./orders { order_as_added, positions_in }
+
+pub type Outcome = found(List<NodeId>) | impossible | out_of_budget
+
+pub type Search {
+  pub readonly graph: read Graph,
+  // The most memory that an order may use. It never rises, so a dead end stays one.
+  pub readonly limit: Int,
+  // The sets of finished nodes from which the rest can't be run within the limit.
+  dead_ends: Set<NodeSet>,
+  // The work that's left, in units of about one node, edge or word that's looked at.
+  pub readonly budget: Size,
+}
+
+// A point on the search's path. Of the nodes that are ready there, the last untried one is next.
+data Fork { ready: List<NodeId>, untried: List<NodeId> }
+
+// A fork that the path has passed, and the node that it ran there.
+data Turn { fork: Fork, node: NodeId }
+
+pub fn Search.new(graph: Graph, budget: Size) -> Search {
+  Search { graph, limit: Int.max_value(), dead_ends: Set(), budget }
+}
+
+// Looks for an order whose peak is at most `limit`. It tries the nodes in the guide's order, so
+// that it only departs from a good order where it has to.
+pub fn Search.find_order(edit self, limit: Int, guide: [NodeId]) -> Outcome {
+  require limit <= @limit
+
+  @limit = limit
+  if not spend(edit @budget, 1 + @graph.nodes.size) { return :out_of_budget }
+
+  // Even the empty graph's order has a peak of 0.
+  if limit < 0 { return :impossible }
+
+  positions = positions_in(guide)
+  var evaluation = Evaluation.new(@graph), path = List<Turn>()
+  sources = order_as_added(@graph).filter(node => evaluation.is_ready(node))
+  var fork = Fork.new(evaluation, sources, limit, positions)
+  while path.size < @graph.nodes.size {
+    node = fork.untried.pop() else {
+      @dead_ends.add(evaluation.done)
+      turn = path.pop() else return :impossible
+      evaluation.undo(turn.node)
+      fork = turn.fork
+      continue
+    }
+
+    work = evaluation.done.word_count() + work_for(@graph, [node])
+    if not spend(edit @budget, work) { return :out_of_budget }
+    evaluation.run(node)
+    if @dead_ends.has(evaluation.done) {
+      evaluation.undo(node)
+      continue
+    }
+
+    ready = ready_after(evaluation, fork.ready, node)
+    if not spend(edit @budget, work_for(@graph, ready)) { return :out_of_budget }
+    path.push(Turn { fork, node })
+    fork = Fork.new(evaluation, ready, limit, positions)
+  }
+
+  :found(path.map(turn => turn.node))
+}
+
+fn Fork.new(
+  evaluation: Evaluation,
+  take ready: List<NodeId>,
+  limit: Int,
+  positions: [Size],
+) -> Fork {
+  var untried = ready.filter(node => evaluation.memory_to_run(node) <= limit)
+  untried.sort_by(node => -positions[node])
+  Fork { ready, untried }
+}
+
+// The nodes that are ready now that `node` has run.
+fn ready_after(evaluation: Evaluation, ready_before: [NodeId], node: NodeId) -> List<NodeId> {
+  var ready = ready_before.filter(other => other != node)
+  for consumer in evaluation.graph.nodes[node].consumers {
+    if evaluation.is_ready(consumer) { ready.push(consumer) }
+  }
+
+  ready
+}
+
+// What it costs to look at some nodes and their edges.
+fn work_for(graph: Graph, nodes: [NodeId]) -> Int {
+  nodes.sum(node => 1 + graph.nodes[node].inputs.size + graph.nodes[node].consumers.size)
+}
+
+// Returns false if the budget doesn't cover the work.
+fn spend(edit budget: Size, work: Int) -> Bool {
+  budget = Size.of(budget - work) else return false
+  true
+}

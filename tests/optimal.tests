@@ -1,0 +1,44 @@
+import ../lowmem { Graph, improve, plan, plan_in_order }
+import ./model { expect_replays, graph_of, least_peak, random_jobs, random_order }
+
+test "a small graph gets the lowest peak of all its orders" {
+  var wins = 0
+  for seed in 0..800 {
+    jobs = random_jobs(seed, seed % 13)
+    graph = graph_of(jobs)
+    planned = plan(graph)
+    expect_replays(jobs, planned)
+    expect planned.is_optimal and planned.peak == least_peak(jobs)
+    if planned.peak < plan(graph, budget: 0).peak { wins += 1 }
+  }
+
+  // Otherwise this would only have tested the quick orders.
+  expect wins >= 20
+}
+
+test "wherever the budget runs out, the plan is sound and isn't wrongly called optimal" {
+  for seed in 0..40 {
+    jobs = random_jobs(seed, 10)
+    (graph, least, supplied) = (graph_of(jobs), least_peak(jobs), random_order(jobs, seed))
+    var before = improve(graph, supplied, budget: 0)
+    for budget in 1..1500 by 11 {
+      planned = improve(graph, supplied, budget)
+      expect_replays(jobs, planned)
+      expect planned.peak == least or not planned.is_optimal
+
+      // A larger budget never does worse.
+      expect planned.peak <= before.peak and planned.is_optimal >= before.is_optimal
+      before = planned
+    }
+  }
+}
+
+test "without a search, not even the only order is called optimal" {
+  var graph = Graph.new()
+  only = graph.add(1)
+  expect not plan(graph, budget: 0).is_optimal and not plan_in_order(graph, [only]).is_optimal
+  expect plan(graph).is_optimal
+}
+
+expect plan(Graph.new()).is_optimal
+expect not plan(Graph.new(), budget: 0).is_optimal
