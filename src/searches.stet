@@ -76,6 +76,13 @@ fn Fork.new(
   positions: [Size],
 ) -> Fork {
   var untried = ready.filter(node => evaluation.memory_to_run(node) <= limit)
+
+  // If a node fits and releases as much as it makes, running it now can only lower what's held
+  // later. So if any order works from here, one that starts with that node does.
+  if untried.first_where(node => evaluation.growth(node) <= 0) is some(node) {
+    return Fork { ready, untried: [node] }
+  }
+
   untried.sort_by(node => -positions[node])
   Fork { ready, untried }
 }

@@ -42,3 +42,14 @@ test "without a search, not even the only order is called optimal" {
 
 expect plan(Graph.new()).is_optimal
 expect not plan(Graph.new(), budget: 0).is_optimal
+
+test "consumers that leave nothing behind aren't tried in every order" {
+  var graph = Graph.new()
+  data_set = graph.add(10)
+  for i in 0..100 { _ = graph.add(1 + i, [data_set]) }
+  bottleneck = graph.add(5, [data_set], scratch_size: 500)
+  _ = graph.add(1, [data_set, graph.add(1, [bottleneck], scratch_size: 505)])
+
+  planned = plan(graph)
+  expect planned.is_optimal and planned.peak == 521
+}
