@@ -1,6 +1,7 @@
 // The exact search. What's held depends only on which nodes have run, and not on their order. So
 // this goes depth first through those sets of nodes, and remembers the ones that led nowhere.
 
+import ./bounds { lower_bound }
 import ./evaluations { Evaluation }
 import ./graphs { Graph, NodeId }
 import ./node_sets { NodeSet }
@@ -10,6 +11,7 @@ pub type Outcome = found(List<NodeId>) | impossible | out_of_budget
 
 pub type Search {
   pub readonly graph: read Graph,
+  lower_bound: Int,
   // The most memory that an order may use. It never rises, so a dead end stays one.
   pub readonly limit: Int,
   // The sets of finished nodes from which the rest can't be run within the limit.
@@ -25,7 +27,13 @@ data Fork { ready: List<NodeId>, untried: List<NodeId> }
 data Turn { fork: Fork, node: NodeId }
 
 pub fn Search.new(graph: Graph, budget: Size) -> Search {
-  Search { graph, limit: Int.max_value(), dead_ends: Set(), budget }
+  Search {
+    graph,
+    lower_bound: lower_bound(graph),
+    limit: Int.max_value(),
+    dead_ends: Set(),
+    budget,
+  }
 }
 
 // Looks for an order whose peak is at most `limit`. It tries the nodes in the guide's order, so
@@ -35,9 +43,7 @@ pub fn Search.find_order(edit self, limit: Int, guide: [NodeId]) -> Outcome {
 
   @limit = limit
   if not spend(edit @budget, 1 + @graph.nodes.size) { return :out_of_budget }
-
-  // Even the empty graph's order has a peak of 0.
-  if limit < 0 { return :impossible }
+  if limit < @lower_bound { return :impossible }
 
   positions = positions_in(guide)
   var evaluation = Evaluation.new(@graph), path = List<Turn>()

@@ -53,3 +53,21 @@ test "consumers that leave nothing behind aren't tried in every order" {
   planned = plan(graph)
   expect planned.is_optimal and planned.peak == 521
 }
+
+test "the search ends at once if one node sets the peak" {
+  var graph = Graph.new()
+  summary = graph.add(1, List.filled_by(100, i => graph.add(1 + i)))
+  _ = graph.add(1, [summary], scratch_size: 10_000)
+  expect plan(graph, budget: 1000).is_optimal
+}
+
+test "the search ends at once if the requested outputs set the peak" {
+  var graph = Graph.new()
+  table_of_sales = graph.add(50)
+  for i in 0..100 {
+    graph.request(graph.add(10, [table_of_sales], scratch_size: 5 + i))
+  }
+
+  planned = plan(graph, budget: 1000)
+  expect planned.is_optimal and planned.peak == 50 + 100 * 10 + 5
+}
