@@ -31,9 +31,7 @@ pub fn plan(graph: Graph, budget: Size = default_budget) -> Plan {
 // Like `plan`, but keeps your order unless it finds one with a lower peak.
 pub fn improve(graph: Graph, order: [NodeId], budget: Size = default_budget) -> Plan
     fails OrderError {
-  var best = plans.schedule(graph, order)
-  keep_if_better(edit best, graph, order_as_added(graph))
-  best_plan(graph, best, budget)
+  best_plan(graph, plans.schedule(graph, order), budget)
 }
 
 // Plans the releases for an order of your own, and leaves the order as it is.
@@ -42,10 +40,15 @@ pub fn plan_in_order(graph: Graph, order: [NodeId]) -> Plan fails OrderError {
 }
 
 fn best_plan(graph: Graph, take best: Plan, budget: Size) -> Plan {
-  depth_first = depth_first_order(graph)
-  keep_if_better(edit best, graph, depth_first)
-  for preference in Preference.all {
-    keep_if_better(edit best, graph, greedy_order(graph, preference, depth_first))
+  // People tend to write related work together, so their orders make good guides too.
+  var guides: List<List<NodeId>> = [best.order]
+  guides.push_unique(order_as_added(graph))
+  guides.push_unique(depth_first_order(graph))
+  for guide in guides {
+    keep_if_better(edit best, graph, guide)
+    for preference in Preference.all {
+      keep_if_better(edit best, graph, greedy_order(graph, preference, guide))
+    }
   }
 
   search_below(graph, best, budget)

@@ -47,3 +47,16 @@ test "sizes that add up to the largest Int don't overflow" {
   _ = graph.add(1 << 56, everything, scratch_size: (1 << 56) - 1)
   expect plan(graph).peak == Int.max_value()
 }
+
+test "a supplied order is improved by releasing early, even with no search" {
+  var wins = 0
+  for seed in 0..100 {
+    jobs = random_jobs(seed, 40)
+    graph = graph_of(jobs)
+    supplied = random_order(jobs, seed)
+    peak = improve(graph, supplied, budget: 0).peak
+    if peak < min(plan_in_order(graph, supplied).peak, plan(graph, budget: 0).peak) { wins += 1 }
+  }
+
+  expect wins > 0
+}
