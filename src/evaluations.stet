@@ -1,6 +1,9 @@
 // Follows an evaluation of a graph, in which each value is released as soon as it can be.
 
-import ./graphs { Graph, NodeId }
+part proofs/evaluations
+
+import ./graphs { Graph, NodeId, are_ascending }
+import ./memory
 import ./node_sets { NodeSet }
 
 pub type Evaluation {
@@ -12,8 +15,23 @@ pub type Evaluation {
   // The total size of the values that are alive.
   pub readonly held: Int,
 }
+  claim @done.has_room_for(@graph.nodes.size)
+  claim @inputs_left.size == @graph.nodes.size and @consumers_left.size == @graph.nodes.size
+  claim every id, node in @graph.nodes {
+    @inputs_left[id] == count_left(node.inputs, @done.flags(@graph.nodes.size))
+  }
+  claim every id, node in @graph.nodes {
+    @consumers_left[id] == count_left(node.consumers, @done.flags(@graph.nodes.size))
+  }
+  claim @held == memory.held(@graph, @done.flags(@graph.nodes.size))
+
+// For each node, whether it has run.
+pub spec fn Evaluation.state(self) -> [Bool] { @done.flags(@graph.nodes.size) }
 
 pub fn Evaluation.new(graph: Graph) -> Evaluation {
+  claim result.graph == graph and result.state() == memory.flags_of(graph, [])
+
+  proof memory.size_of_nothing(graph, memory.alive(graph, memory.flags_of(graph, [])))
   Evaluation {
     graph,
     done: NodeSet.new(graph.nodes.size),
@@ -24,10 +42,14 @@ pub fn Evaluation.new(graph: Graph) -> Evaluation {
 }
 
 pub fn Evaluation.is_ready(self, node: NodeId) -> Bool {
+  claim result == memory.is_ready(@graph, @state(), node)
+
   not @done.has(node) and @inputs_left[node] == 0
 }
 
 pub fn Evaluation.is_needed(self, value: NodeId) -> Bool {
+  claim result == memory.is_needed(@graph, @state(), value)
+
   @graph.nodes[value].is_requested or @consumers_left[value] > 0
 }
 
@@ -38,38 +60,88 @@ pub fn Evaluation.has_one_use_left(self, value: NodeId) -> Bool {
 
 // The memory that's in use while a ready node runs.
 pub fn Evaluation.memory_to_run(self, node: NodeId) -> Int {
+  claim result == memory.memory_to_run(@graph, @state(), node)
+
   @held + @graph.nodes[node].output_size + @graph.nodes[node].scratch_size
 }
 
 // How much more is held once a ready node has run. It's negative if more is released than made.
 pub fn Evaluation.growth(self, node: NodeId) -> Int {
-  var change: Int = if @is_needed(node) { @graph.nodes[node].output_size } else { 0 }
-  for input in @graph.nodes[node].inputs {
+  claim if memory.is_ready(@graph, @state(), node) {
+    @held + result == memory.held(@graph, @state().with_item_at(node, true))
+  }
+
+  inputs = @graph.nodes[node].inputs
+  var change = @size_if_needed(node)
+  spec made = change
+  spec after = @state().with_item_at(node, true)
+  spec is_ready = memory.is_ready(@graph, @state(), node)
+  for at, input in inputs {
+    invariant if is_ready {
+      change == made - memory.unneeded_size(@graph, after, inputs[..at])
+    }
+
+    prove if is_ready {
+      @has_one_use_left(input) == not memory.is_needed(@graph, after, input)
+    } by {
+      prove @graph.nodes[input].consumers.has(node)
+      count_left_with_flag(@graph.nodes[input].consumers, @state(), node, true)
+    }
+
     if @has_one_use_left(input) { change -= @graph.nodes[input].output_size }
   }
 
+  proof if is_ready { memory.held_after_run(@graph, @state(), node) }
   change
+}
+
+fn Evaluation.size_if_needed(self, value: NodeId) -> Int {
+  if @is_needed(value) { @graph.nodes[value].output_size } else { 0 }
 }
 
 pub fn Evaluation.run(edit self, node: NodeId) {
   require @is_ready(node)
+  claim @graph == old @graph and @state() == (old self).state().with_item_at(node, true)
 
+  spec before = @state()
+  proof counts_with_flag(@graph, before, node, true)
   @held += @growth(node)
   @done.add(node)
+  prove @done.flags(@graph.nodes.size) == before.with_item_at(node, true)
   add_to_counts(edit @consumers_left, @graph.nodes[node].inputs, -1)
   add_to_counts(edit @inputs_left, @graph.nodes[node].consumers, -1)
 }
 
 // Takes back the latest run.
 pub fn Evaluation.undo(edit self, node: NodeId) {
-  require @done.has(node)
+  require @graph.has(node) and @done.has(node) and @inputs_left[node] == 0
+  claim @graph == old @graph and @state() == (old self).state().with_item_at(node, false)
 
+  inputs = @graph.nodes[node].inputs
+  var released = 0
+  for at, input in inputs {
+    invariant released == memory.unneeded_size(@graph, @state(), inputs[..at])
+
+    if not @is_needed(input) { released += @graph.nodes[input].output_size }
+  }
+
+  spec earlier = @state().with_item_at(node, false)
+  prove earlier.with_item_at(node, true) == @state()
+  prove memory.is_needed(@graph, earlier, node) == memory.is_needed(@graph, @state(), node)
+  proof memory.held_after_run(@graph, earlier, node)
+  proof counts_with_flag(@graph, @state(), node, false)
+  @held += released - @size_if_needed(node)
   @done.remove(node)
+  prove @done.flags(@graph.nodes.size) == earlier
   add_to_counts(edit @consumers_left, @graph.nodes[node].inputs, 1)
   add_to_counts(edit @inputs_left, @graph.nodes[node].consumers, 1)
-  @held -= @growth(node)
 }
 
 fn add_to_counts(edit counts: [Int], nodes: [NodeId], change: Int) {
+  proved require are_ascending(nodes, 0, counts.size)
+  claim every id in 0..counts.size {
+    counts[id] == (old counts)[id] + if nodes.has(id) { change } else { 0 }
+  }
+
   for node in nodes { counts[node] += change }
 }

@@ -5,15 +5,45 @@ import ./graphs { NodeId }
 pub type NodeSet { words: List<u64> }
 
 pub fn NodeSet.new(node_count: Size) -> NodeSet {
+  claim result.has_room_for(node_count)
+  claim every node in 0..node_count { not result.has(node) }
+
   NodeSet { words: List.filled(node_count.ceil_div(64), 0) }
 }
 
 pub fn NodeSet.has(self, node: NodeId) -> Bool { @words[node / 64] & bit(node) != 0 }
 
-pub fn NodeSet.add(edit self, node: NodeId) { @words[node / 64] |= bit(node) }
+pub fn NodeSet.add(edit self, node: NodeId) {
+  proved require node >= 0
+  claim @word_count() == (old self).word_count()
+  claim every other in 0..64 * @word_count() {
+    @has(other) == (other == node or (old self).has(other))
+  }
 
-pub fn NodeSet.remove(edit self, node: NodeId) { @words[node / 64] &= ~bit(node) }
+  @words[node / 64] |= bit(node)
+}
+
+pub fn NodeSet.remove(edit self, node: NodeId) {
+  proved require node >= 0
+  claim @word_count() == (old self).word_count()
+  claim every other in 0..64 * @word_count() {
+    @has(other) == (other != node and (old self).has(other))
+  }
+
+  @words[node / 64] &= ~bit(node)
+}
 
 pub fn NodeSet.word_count(self) -> Size { @words.size }
 
 fn bit(node: NodeId) -> u64 { u64(1) << (node % 64) }
+
+pub spec fn NodeSet.has_room_for(self, node_count: Int) -> Bool { node_count <= 64 * @word_count() }
+
+// For each node, whether it's in the set.
+pub spec fn NodeSet.flags(self, node_count: Int) -> [Bool] {
+  require 0 <= node_count and @has_room_for(node_count)
+  claim result.size == node_count
+  claim every node in 0..node_count { result[node] == @has(node) }
+
+  range_list(0, node_count).map(node => @has(node))
+}

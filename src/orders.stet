@@ -21,10 +21,28 @@ OrderError is Shown {
   }
 }
 
+pub spec fn is_valid_order(graph: Graph, order: [NodeId]) -> Bool {
+  is_valid_start(graph, order) and every node in 0..graph.nodes.size { order.has(node) }
+}
+
+pub spec fn is_valid_start(graph: Graph, order: [NodeId]) -> Bool {
+  every at, node in order {
+    graph.has(node)
+      and not order[..at].has(node)
+      and every input in graph.nodes[node].inputs { order[..at].has(input) }
+  }
+}
+
 // Fails with the first mistake in the order, if it has one.
 pub fn check_order(graph: Graph, order: [NodeId]) fails OrderError {
+  claim succeeds == is_valid_order(graph, order)
+
   var done = List.filled(graph.nodes.size, false)
-  for node in order {
+  for at, node in order {
+    invariant is_valid_start(graph, order[..at])
+    invariant done.size == graph.nodes.size
+      and every id in 0..done.size { done[id] == order[..at].has(id) }
+
     if not graph.has(node) { fail :unknown_node(node) }
     if done[node] { fail :repeated(node) }
     if graph.nodes[node].inputs.first_where(input => not done[input]) is some(input) {

@@ -1,0 +1,76 @@
+part of memory
+
+// The total size of those of the values that are flagged.
+pub spec fn size_among(graph: Graph, values: [NodeId], flags: [Bool]) -> Int {
+  require flags.size == graph.nodes.size and every value in values { graph.has(value) }
+
+  values.sum(value => if flags[value] { graph.nodes[value].output_size } else { 0 })
+}
+
+pub proof fn size_of_nothing(graph: Graph, flags: [Bool]) {
+  require flags.size == graph.nodes.size and every flag in flags { not flag }
+  claim size_of(graph, flags) == 0
+}
+
+pub proof fn size_with_flag(graph: Graph, flags: [Bool], value: NodeId, flag: Bool) {
+  require flags.size == graph.nodes.size and graph.has(value)
+  claim size_of(graph, flags.with_item_at(value, flag))
+    == size_of(graph, flags)
+      + (if flag { graph.nodes[value].output_size } else { 0 })
+      - (if flags[value] { graph.nodes[value].output_size } else { 0 })
+}
+
+// If only some values' flags differ, those account for the difference in size.
+pub proof fn size_differs_among(graph: Graph, a: [Bool], b: [Bool], values: [NodeId]) {
+  require a.size == graph.nodes.size and b.size == a.size and are_ascending(values, 0, a.size)
+  require every value in 0..a.size { values.has(value) or a[value] == b[value] }
+  decreases values.size
+  claim size_of(graph, a) - size_among(graph, values, a)
+    == size_of(graph, b) - size_among(graph, values, b)
+
+  if values.last() is some(last) {
+    spec rest = values[..values.size - 1]
+    spec between = a.with_item_at(last, b[last])
+    size_with_flag(graph, a, last, b[last])
+    size_differs_among(graph, between, b, rest)
+    prove size_among(graph, rest, between) == size_among(graph, rest, a)
+  } else {
+    prove a == b
+  }
+}
+
+// The total size of those of the values that nothing needs.
+pub spec fn unneeded_size(graph: Graph, done: [Bool], values: [NodeId]) -> Int {
+  require done.size == graph.nodes.size and every value in values { graph.has(value) }
+
+  values.sum(value => if is_needed(graph, done, value) {
+    0
+  } else {
+    graph.nodes[value].output_size
+  })
+}
+
+// Running a node adds its output, if that's needed, and takes away the inputs that no longer are.
+pub proof fn held_after_run(graph: Graph, done: [Bool], node: NodeId) {
+  require done.size == graph.nodes.size and is_ready(graph, done, node)
+
+  spec after = done.with_item_at(node, true)
+  spec inputs = graph.nodes[node].inputs
+  claim held(graph, after)
+    == held(graph, done)
+      - unneeded_size(graph, after, inputs)
+      + (if is_needed(graph, done, node) { graph.nodes[node].output_size } else { 0 })
+
+  spec made = alive(graph, done).with_item_at(node, is_needed(graph, done, node))
+  size_with_flag(graph, alive(graph, done), node, is_needed(graph, done, node))
+  prove every value in 0..done.size {
+    inputs.has(value) or is_needed(graph, done, value) == is_needed(graph, after, value)
+  } by {
+    prove graph.nodes[value].consumers.has(node) == inputs.has(value)
+  }
+
+  size_differs_among(graph, made, alive(graph, after), inputs)
+  prove every input in inputs { made[input] } by { prove graph.nodes[input].consumers.has(node) }
+  prove size_among(graph, inputs, made)
+    == size_among(graph, inputs, alive(graph, after)) + unneeded_size(graph, after, inputs)
+}
