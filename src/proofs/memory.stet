@@ -50,6 +50,16 @@ pub spec fn unneeded_size(graph: Graph, done: [Bool], values: [NodeId]) -> Int {
   })
 }
 
+pub proof fn only_inputs_stop_being_needed(graph: Graph, done: [Bool], node: NodeId) {
+  require done.size == graph.nodes.size and graph.has(node)
+  claim every value in 0..done.size {
+    graph.nodes[node].inputs.has(value)
+      or is_needed(graph, done, value) == is_needed(graph, done.with_item_at(node, true), value)
+  } by {
+    prove graph.nodes[value].consumers.has(node) == graph.nodes[node].inputs.has(value)
+  }
+}
+
 // Running a node adds its output, if that's needed, and takes away the inputs that no longer are.
 pub proof fn held_after_run(graph: Graph, done: [Bool], node: NodeId) {
   require done.size == graph.nodes.size and is_ready(graph, done, node)
@@ -63,12 +73,7 @@ pub proof fn held_after_run(graph: Graph, done: [Bool], node: NodeId) {
 
   spec made = alive(graph, done).with_item_at(node, is_needed(graph, done, node))
   size_with_flag(graph, alive(graph, done), node, is_needed(graph, done, node))
-  prove every value in 0..done.size {
-    inputs.has(value) or is_needed(graph, done, value) == is_needed(graph, after, value)
-  } by {
-    prove graph.nodes[value].consumers.has(node) == inputs.has(value)
-  }
-
+  only_inputs_stop_being_needed(graph, done, node)
   size_differs_among(graph, made, alive(graph, after), inputs)
   prove every input in inputs { made[input] } by { prove graph.nodes[input].consumers.has(node) }
   prove size_among(graph, inputs, made)
