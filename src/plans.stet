@@ -4,7 +4,7 @@ import ./evaluations { Evaluation }
 import ./graphs { Graph, NodeId }
 import ./memory
 import ./orders { OrderError, check_order, is_valid_order }
-import ./replays { Replay, after_run, lists, replay, replays_as_reported }
+import ./replays { Replay, after_run, lists, loses_nothing, replay, replays_as_reported }
 
 pub type Step = run(NodeId) | release(NodeId)
 
@@ -27,6 +27,7 @@ pub fn schedule(graph: Graph, order: [NodeId]) -> Plan fails OrderError {
   claim succeeds == is_valid_order(graph, order)
   claim if succeeds { result.order == order and not result.is_optimal }
   claim if succeeds { replays_as_reported(graph, result) }
+  claim if succeeds { loses_nothing(graph, result.steps) }
 
   check_order(graph, order)
 
@@ -62,6 +63,7 @@ pub fn schedule(graph: Graph, order: [NodeId]) -> Plan fails OrderError {
     }
   }
 
+  proof replays.sound_steps_lose_nothing(graph, steps)
   alive_at_peak = if peak_step is some(at) { alive_after(graph, steps[..at + 1]) } else { [] }
   Plan { order, steps, peak, peak_step, alive_at_peak, is_optimal: false }
 }

@@ -1,5 +1,7 @@
 // What it means to replay a plan's steps, for the claims to use. None of this is ever run.
 
+part proofs/replays
+
 import ./graphs { Graph, NodeId, are_ascending }
 import ./memory
 import ./orders { is_valid_order }
@@ -20,6 +22,20 @@ pub spec fn replays_as_reported(graph: Graph, plan: Plan) -> Bool {
       some(at) =>
         end.peak_step == at and lists(plan.alive_at_peak, replay(graph, plan.steps[..at + 1]).alive)
     }
+}
+
+// The harm that the rules are there to prevent: losing a value that's requested, or that a later
+// step reads.
+pub spec fn loses_nothing(graph: Graph, steps: [Step]) -> Bool {
+  every at, step in steps {
+    if step is :release(value) {
+      graph.has(value) and not graph.nodes[value].is_requested and every later in at..steps.size {
+        if steps[later] is :run(node) {
+          graph.has(node) and not graph.nodes[node].inputs.has(value)
+        }
+      }
+    }
+  }
 }
 
 // The ids are those that are flagged, in ascending order.

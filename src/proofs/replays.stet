@@ -1,0 +1,23 @@
+part of replays
+
+pub proof fn sound_steps_lose_nothing(graph: Graph, steps: [Step]) {
+  require replay(graph, steps).is_sound
+
+  spec end = replay(graph, steps)
+  claim loses_nothing(graph, steps)
+  claim every step in steps {
+    if step is :release(value) {
+      graph.has(value) and not memory.is_needed(graph, end.done, value)
+    }
+  }
+
+  if steps.last() is some(last) {
+    spec earlier = steps[..steps.size - 1]
+    sound_steps_lose_nothing(graph, earlier)
+    if last is :run(node) {
+      prove every input in graph.nodes[node].inputs {
+        memory.is_needed(graph, replay(graph, earlier).done, input)
+      }
+    }
+  }
+}
