@@ -1,14 +1,28 @@
 // Peaks that no order can get below. They spare the search from trying every way to approach a node
 // that will never fit.
 
-import ./graphs { Graph, Node }
+part proofs/bounds
 
-pub fn lower_bound(graph: Graph) -> Int { max(hungriest_node(graph), lightest_finish(graph)) }
+import ./graphs { Graph, Node, NodeId }
+import ./memory { alive, flags_of, peak_of }
+import ./optimality { no_order_below, peak_covers_each_run }
+import ./orders { is_valid_order }
+
+pub fn lower_bound(graph: Graph) -> Int {
+  claim no_order_below(graph, result)
+
+  max(hungriest_node(graph), lightest_finish(graph))
+}
 
 // Every node runs at some point, with all its inputs alive.
 fn hungriest_node(graph: Graph) -> Int {
+  claim no_order_below(graph, result)
+
   var most = 0
-  for node in graph.nodes {
+  for id, node in graph.nodes {
+    invariant no_order_below(graph, most)
+
+    proof every_order_runs(graph, id)
     inputs = node.inputs.sum(input => Int(graph.nodes[input].output_size))
     most = max(most, inputs + node.output_size + node.scratch_size)
   }
@@ -18,13 +32,30 @@ fn hungriest_node(graph: Graph) -> Int {
 
 // The last node to run is one that nothing reads, and every requested output is alive beside it.
 fn lightest_finish(graph: Graph) -> Int {
+  claim no_order_below(graph, result)
+
   requested = graph.nodes.sum(node => node.output_size - unrequested_size(node))
   var least: Int? = none
-  for node in graph.nodes {
+  for id, node in graph.nodes {
+    invariant every sink in 0..id {
+      if graph.nodes[sink].consumers.is_empty() {
+        least is some(low) and low <= memory_as_last(graph, sink)
+      }
+    }
+
+    invariant id > 0 or least is none
+
     if not node.consumers.is_empty() { continue }
     inputs = node.inputs.sum(input => unrequested_size(graph.nodes[input]))
-    memory = requested + inputs + unrequested_size(node) + node.scratch_size
-    least = min(least else memory, memory)
+    in_use = requested + inputs + unrequested_size(node) + node.scratch_size
+    prove in_use == memory_as_last(graph, id)
+    least = min(least else in_use, in_use)
+  }
+
+  prove every order: List<NodeId> {
+    if is_valid_order(graph, order) { peak_of(graph, order) >= (least else 0) }
+  } by {
+    if order.size > 0 { last_run_of(graph, order) }
   }
 
   least else 0

@@ -1,0 +1,140 @@
+// What it means for a peak to be the lowest, and the facts that the search rests on. None of this
+// is ever run.
+
+import ./graphs { Graph, NodeId }
+import ./memory { alive, flags_of, held, is_ready, memory_to_run, peak_of, size_of }
+import ./orders { is_valid_order }
+
+pub spec fn no_order_below(graph: Graph, peak: Int) -> Bool {
+  every order: List<NodeId> {
+    if is_valid_order(graph, order) { peak_of(graph, order) >= peak }
+  }
+}
+
+pub spec fn fits(graph: Graph, done: [Bool], node: NodeId, limit: Int) -> Bool {
+  require done.size == graph.nodes.size
+
+  is_ready(graph, done, node) and memory_to_run(graph, done, node) <= limit
+}
+
+// The nodes that are left can be run in some order that stays within the limit.
+pub spec fn can_finish(graph: Graph, done: [Bool], limit: Int) -> Bool {
+  opaque
+
+  require done.size == graph.nodes.size
+  decreases done.count(flag => not flag)
+
+  (every flag in done { flag }) or any node in 0..done.size {
+    fits(graph, done, node, limit) and can_finish(graph, done.with_item_at(node, true), limit)
+  }
+}
+
+// The same, with this node first.
+pub spec fn can_finish_via(graph: Graph, done: [Bool], node: NodeId, limit: Int) -> Bool {
+  require done.size == graph.nodes.size
+
+  fits(graph, done, node, limit) and can_finish(graph, done.with_item_at(node, true), limit)
+}
+
+pub proof fn finishes_by_some_node(graph: Graph, done: [Bool], limit: Int) {
+  require done.size == graph.nodes.size
+  claim can_finish(graph, done, limit)
+      == ((every flag in done { flag })
+        or any node in 0..done.size { can_finish_via(graph, done, node, limit) }) by {
+    unfold can_finish(graph, done, limit)
+  }
+}
+
+pub proof fn more_room_does_no_harm(graph: Graph, done: [Bool], limit: Int, higher: Int) {
+  require done.size == graph.nodes.size and limit <= higher
+  decreases done.count(flag => not flag)
+  claim if can_finish(graph, done, limit) { can_finish(graph, done, higher) }
+
+  finishes_by_some_node(graph, done, limit)
+  finishes_by_some_node(graph, done, higher)
+  prove every node in 0..done.size {
+    if can_finish_via(graph, done, node, limit) { can_finish_via(graph, done, node, higher) }
+  } by {
+    more_room_does_no_harm(graph, done.with_item_at(node, true), limit, higher)
+  }
+}
+
+pub proof fn peak_covers_each_run(graph: Graph, order: [NodeId], at: Int) {
+  require (every node in order { graph.has(node) }) and 0 <= at < order.size
+  decreases order.size
+  claim memory_to_run(graph, flags_of(graph, order[..at]), order[at]) <= peak_of(graph, order)
+
+  if at < order.size - 1 { peak_covers_each_run(graph, order[..order.size - 1], at) }
+}
+
+proof fn an_order_finishes(graph: Graph, order: [NodeId], at: Int, limit: Int) {
+  require is_valid_order(graph, order) and peak_of(graph, order) <= limit and 0 <= at <= order.size
+  decreases order.size - at
+
+  spec done = flags_of(graph, order[..at])
+  claim can_finish(graph, done, limit)
+
+  finishes_by_some_node(graph, done, limit)
+  if at < order.size {
+    an_order_finishes(graph, order, at + 1, limit)
+    peak_covers_each_run(graph, order, at)
+    prove done.with_item_at(order[at], true) == flags_of(graph, order[..at + 1])
+    prove can_finish_via(graph, done, order[at], limit)
+  }
+}
+
+// Why a search that finds nothing has ruled out every order.
+pub proof fn dead_start_rules_out_orders(graph: Graph, limit: Int) {
+  require not can_finish(graph, flags_of(graph, []), limit)
+  claim no_order_below(graph, limit + 1)
+
+  prove every order: List<NodeId> {
+    if is_valid_order(graph, order) { peak_of(graph, order) > limit }
+  } by {
+    if peak_of(graph, order) <= limit { an_order_finishes(graph, order, 0, limit) }
+  }
+}
+
+// Running another node first can only make this one release more.
+proof fn growth_only_falls(graph: Graph, done: [Bool], node: NodeId, other: NodeId) {
+  require done.size == graph.nodes.size and node != other
+  require is_ready(graph, done, node) and is_ready(graph, done, other)
+
+  spec with_node = done.with_item_at(node, true)
+  spec with_other = done.with_item_at(other, true)
+  spec with_both = with_other.with_item_at(node, true)
+  claim held(graph, with_both) - held(graph, with_other)
+    <= held(graph, with_node) - held(graph, done)
+
+  memory.held_after_run(graph, done, node)
+  memory.held_after_run(graph, with_other, node)
+  prove every input in graph.nodes[node].inputs {
+    if memory.is_needed(graph, with_both, input) { memory.is_needed(graph, with_node, input) }
+  }
+
+  prove memory.unneeded_size(graph, with_node, graph.nodes[node].inputs)
+    <= memory.unneeded_size(graph, with_both, graph.nodes[node].inputs)
+}
+
+// Why the search needn't branch when a node can run without holding more.
+pub proof fn free_run_does_no_harm(graph: Graph, done: [Bool], node: NodeId, limit: Int) {
+  require done.size == graph.nodes.size and is_ready(graph, done, node)
+  require held(graph, done.with_item_at(node, true)) <= held(graph, done)
+  decreases done.count(flag => not flag)
+
+  spec with_node = done.with_item_at(node, true)
+  claim if can_finish(graph, done, limit) { can_finish(graph, with_node, limit) }
+
+  finishes_by_some_node(graph, done, limit)
+  finishes_by_some_node(graph, with_node, limit)
+  prove every other in 0..done.size {
+    if other != node and can_finish_via(graph, done, other, limit) {
+      can_finish_via(graph, with_node, other, limit)
+    }
+  } by {
+    spec with_other = done.with_item_at(other, true)
+    growth_only_falls(graph, done, node, other)
+    free_run_does_no_harm(graph, with_other, node, limit)
+    prove with_other.with_item_at(node, true) == with_node.with_item_at(other, true)
+  }
+}

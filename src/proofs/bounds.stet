@@ -1,0 +1,82 @@
+part of bounds
+
+spec fn memory_alone(graph: Graph, id: NodeId) -> Int {
+  require graph.has(id)
+
+  node = graph.nodes[id]
+  node.inputs.sum(input => Int(graph.nodes[input].output_size))
+    + node.output_size
+    + node.scratch_size
+}
+
+proof fn run_needs_its_inputs(graph: Graph, done: [Bool], node: NodeId) {
+  require done.size == graph.nodes.size and memory.is_ready(graph, done, node)
+  claim memory.memory_to_run(graph, done, node) >= memory_alone(graph, node)
+
+  spec inputs = graph.nodes[node].inputs
+  spec all = alive(graph, done)
+  spec others = range_list(0, done.size).map(value => all[value] and not inputs.has(value))
+  prove every input in inputs { all[input] } by { prove graph.nodes[input].consumers.has(node) }
+  memory.size_differs_among(graph, all, others, inputs)
+  prove memory.size_among(graph, inputs, others) == 0
+  prove memory.size_among(graph, inputs, all)
+    == inputs.sum(input => Int(graph.nodes[input].output_size))
+}
+
+proof fn every_order_runs(graph: Graph, node: NodeId) {
+  require graph.has(node)
+  claim no_order_below(graph, memory_alone(graph, node))
+
+  prove every order: List<NodeId> {
+    if is_valid_order(graph, order) { peak_of(graph, order) >= memory_alone(graph, node) }
+  } by {
+    if order.find(node) is some(at) {
+      peak_covers_each_run(graph, order, at)
+      run_needs_its_inputs(graph, flags_of(graph, order[..at]), node)
+    }
+  }
+}
+
+spec fn requested_size(graph: Graph) -> Int {
+  graph.nodes.sum(node => node.output_size - unrequested_size(node))
+}
+
+spec fn memory_as_last(graph: Graph, id: NodeId) -> Int {
+  require graph.has(id)
+
+  node = graph.nodes[id]
+  requested_size(graph)
+    + node.inputs.sum(input => unrequested_size(graph.nodes[input]))
+    + unrequested_size(node)
+    + node.scratch_size
+}
+
+proof fn held_at_the_end(graph: Graph, done: [Bool]) {
+  require done.size == graph.nodes.size and every flag in done { flag }
+  claim memory.held(graph, done) == requested_size(graph)
+
+  prove every id, node in graph.nodes { alive(graph, done)[id] == node.is_requested }
+  prove memory.size_of(graph, alive(graph, done)) == requested_size(graph) by {
+    unfold memory.size_of(graph, alive(graph, done))
+  }
+}
+
+proof fn last_run_of(graph: Graph, order: [NodeId]) {
+  require is_valid_order(graph, order) and order.size > 0
+
+  spec last = order[order.size - 1]
+  claim graph.nodes[last].consumers.is_empty()
+  claim peak_of(graph, order) >= memory_as_last(graph, last)
+
+  if graph.nodes[last].consumers.first() is some(consumer) and order.find(consumer) is some(at) {
+    prove graph.nodes[consumer].inputs.has(last)
+    prove order[..at].has(last)
+  }
+
+  spec done = flags_of(graph, order[..order.size - 1])
+  spec all_done = done.with_item_at(last, true)
+  memory.held_after_run(graph, done, last)
+  held_at_the_end(graph, all_done)
+  prove memory.unneeded_size(graph, all_done, graph.nodes[last].inputs)
+    == graph.nodes[last].inputs.sum(input => unrequested_size(graph.nodes[input]))
+}
