@@ -1,10 +1,14 @@
 // The exact search. What's held depends only on which nodes have run, and not on their order. So
 // this goes depth first through those sets of nodes, and remembers the ones that led nowhere.
 
+part proofs/searches
+
 import ./bounds { lower_bound }
 import ./evaluations { Evaluation }
 import ./graphs { Graph, NodeId }
+import ./memory
 import ./node_sets { NodeSet }
+import ./optimality { can_finish, can_finish_via, no_order_below }
 import ./orders { order_as_added, positions_in }
 
 pub type Outcome = found(List<NodeId>) | impossible | out_of_budget
@@ -19,6 +23,8 @@ pub type Search {
   // The work that's left, in units of about one node, edge or word that's looked at.
   pub readonly budget: Size,
 }
+  claim no_order_below(@graph, @lower_bound)
+  claim are_dead_ends(@graph, @dead_ends, @limit)
 
 // A point on the search's path. Of the nodes that are ready there, the last untried one is next.
 data Fork { ready: List<NodeId>, untried: List<NodeId> }
@@ -27,6 +33,8 @@ data Fork { ready: List<NodeId>, untried: List<NodeId> }
 data Turn { fork: Fork, node: NodeId }
 
 pub fn Search.new(graph: Graph, budget: Size) -> Search {
+  claim result.graph == graph
+
   Search {
     graph,
     lower_bound: lower_bound(graph),
@@ -40,7 +48,11 @@ pub fn Search.new(graph: Graph, budget: Size) -> Search {
 // that it only departs from a good order where it has to.
 pub fn Search.find_order(edit self, limit: Int, guide: [NodeId]) -> Outcome {
   require limit <= @limit
+  claim @graph == old @graph
+  claim if result is :impossible { no_order_below(@graph, limit + 1) }
+  claim terminates
 
+  proof dead_ends_stay_dead(@graph, @dead_ends, @limit, limit)
   @limit = limit
   if not spend(edit @budget, 1 + @graph.nodes.size) { return :out_of_budget }
   if limit < @lower_bound { return :impossible }
@@ -50,7 +62,20 @@ pub fn Search.find_order(edit self, limit: Int, guide: [NodeId]) -> Outcome {
   sources = order_as_added(@graph).filter(node => evaluation.is_ready(node))
   var fork = Fork.new(evaluation, sources, limit, positions)
   while path.size < @graph.nodes.size {
+    invariant @graph == old @graph
+      and evaluation.graph == @graph
+      and @limit == limit
+      and @lower_bound == old @lower_bound
+    invariant are_dead_ends(@graph, @dead_ends, limit)
+    invariant leads_to(@graph, path, evaluation.state(), limit)
+    invariant lists_ready(@graph, evaluation.state(), fork.ready)
+    invariant misses_nothing(@graph, evaluation.state(), fork.untried, limit)
+    decreases (@budget, path.size)
+
+    spec done = evaluation.state()
     node = fork.untried.pop() else {
+      prove not can_finish(@graph, done, limit)
+      proof if path.is_empty() { optimality.dead_start_rules_out_orders(@graph, limit) }
       @dead_ends.add(evaluation.done)
       turn = path.pop() else return :impossible
       evaluation.undo(turn.node)
@@ -61,8 +86,10 @@ pub fn Search.find_order(edit self, limit: Int, guide: [NodeId]) -> Outcome {
     work = evaluation.done.word_count() + work_for(@graph, [node])
     if not spend(edit @budget, work) { return :out_of_budget }
     evaluation.run(node)
+    prove evaluation.state().with_item_at(node, false) == done
     if @dead_ends.has(evaluation.done) {
       evaluation.undo(node)
+      prove evaluation.state() == done
       continue
     }
 
@@ -81,11 +108,18 @@ fn Fork.new(
   limit: Int,
   positions: [Size],
 ) -> Fork {
+  spec graph = evaluation.graph
+  spec done = evaluation.state()
+  proved require lists_ready(graph, done, ready)
+  claim result.ready == old ready and misses_nothing(graph, done, result.untried, limit)
+
+  proof optimality.finishes_by_some_node(graph, done, limit)
   var untried = ready.filter(node => evaluation.memory_to_run(node) <= limit)
 
   // If a node fits and releases as much as it makes, running it now can only lower what's held
   // later. So if any order works from here, one that starts with that node does.
   if untried.first_where(node => evaluation.growth(node) <= 0) is some(node) {
+    proof optimality.free_run_does_no_harm(graph, done, node, limit)
     return Fork { ready, untried: [node] }
   }
 
@@ -95,9 +129,16 @@ fn Fork.new(
 
 // The nodes that are ready now that `node` has run.
 fn ready_after(evaluation: Evaluation, ready_before: [NodeId], node: NodeId) -> List<NodeId> {
+  spec graph = evaluation.graph
+  spec done = evaluation.state()
+  proved require graph.has(node) and done[node]
+  proved require lists_ready(graph, done.with_item_at(node, false), ready_before)
+  claim lists_ready(graph, done, result)
+
   var ready = ready_before.filter(other => other != node)
-  for consumer in evaluation.graph.nodes[node].consumers {
-    if evaluation.is_ready(consumer) { ready.push(consumer) }
+  ready.append(evaluation.graph.nodes[node].consumers.filter(other => evaluation.is_ready(other)))
+  prove every other in 0..done.size {
+    graph.nodes[node].consumers.has(other) == graph.nodes[other].inputs.has(node)
   }
 
   ready

@@ -1,0 +1,48 @@
+part of searches
+
+spec fn are_dead_ends(graph: Graph, sets: Set<NodeSet>, limit: Int) -> Bool {
+  every set in sets {
+    set.has_room_for(graph.nodes.size) and not can_finish(graph, set.flags(graph.nodes.size), limit)
+  }
+}
+
+proof fn dead_ends_stay_dead(graph: Graph, sets: Set<NodeSet>, limit: Int, lower: Int) {
+  require are_dead_ends(graph, sets, limit) and lower <= limit
+  claim are_dead_ends(graph, sets, lower)
+
+  prove every set in sets { not can_finish(graph, set.flags(graph.nodes.size), lower) } by {
+    optimality.more_room_does_no_harm(graph, set.flags(graph.nodes.size), lower, limit)
+  }
+}
+
+spec fn lists_ready(graph: Graph, done: [Bool], nodes: [NodeId]) -> Bool {
+  require done.size == graph.nodes.size
+
+  (every node in nodes { memory.is_ready(graph, done, node) }) and every node in 0..done.size {
+    if memory.is_ready(graph, done, node) { nodes.has(node) }
+  }
+}
+
+// If there's work left and a way to finish it, one such way starts with one of these nodes.
+spec fn misses_nothing(graph: Graph, done: [Bool], nodes: [NodeId], limit: Int) -> Bool {
+  require done.size == graph.nodes.size
+
+  if done.has(false) and can_finish(graph, done, limit) {
+    any node in nodes { can_finish_via(graph, done, node, limit) }
+  }
+}
+
+// The path runs just the nodes that are done. At each turn, the search has ruled out all but the
+// untried nodes and the one that it ran.
+spec fn leads_to(graph: Graph, path: [Turn], done: [Bool], limit: Int) -> Bool {
+  require done.size == graph.nodes.size
+  decreases path.size
+  claim if result { done.count(flag => flag) == path.size }
+
+  turn = path.last() else return done == memory.flags_of(graph, [])
+  if not (graph.has(turn.node) and done[turn.node]) { return false }
+  before = done.with_item_at(turn.node, false)
+  lists_ready(graph, before, turn.fork.ready)
+    and misses_nothing(graph, before, turn.fork.untried + [turn.node], limit)
+    and leads_to(graph, path[..path.size - 1], before, limit)
+}
