@@ -6,8 +6,11 @@ pub module
 import ./src/depth_first { depth_first_order }
 import ./src/graphs
 import ./src/greedy { Preference, greedy_order }
-import ./src/orders { order_as_added }
+import ./src/memory { peak_of }
+import ./src/optimality { no_order_below }
+import ./src/orders { is_valid_order, order_as_added }
 import ./src/plans
+import ./src/replays { loses_nothing, replays_as_reported }
 import ./src/searches { Search }
 
 pub type Graph = graphs.Graph
@@ -25,28 +28,57 @@ pub const default_budget = 10_000_000
 // Finds an order with a low peak. The budget limits the exact search's time and memory, in units of
 // about one node or edge that it looks at. A budget of 0 turns the search off.
 pub fn plan(graph: Graph, budget: Size = default_budget) -> Plan {
+  claim is_right(graph, result)
+  claim result.peak <= peak_of(graph, order_as_added(graph))
+  claim if result.is_optimal { budget > 0 and Search.find_order returned :impossible }
+
   best_plan(graph, schedule_proposal(graph, order_as_added(graph)), budget)
 }
 
 // Like `plan`, but keeps your order unless it finds one with a lower peak.
 pub fn improve(graph: Graph, order: [NodeId], budget: Size = default_budget) -> Plan
     fails OrderError {
+  claim succeeds == is_valid_order(graph, order)
+  claim if succeeds { is_right(graph, result) }
+  claim if succeeds { result.peak < peak_of(graph, order) or result.order == order }
+  claim if succeeds and result.is_optimal { budget > 0 and Search.find_order returned :impossible }
+
   best_plan(graph, plans.schedule(graph, order), budget)
 }
 
 // Plans the releases for an order of your own, and leaves the order as it is.
 pub fn plan_in_order(graph: Graph, order: [NodeId]) -> Plan fails OrderError {
+  claim succeeds == is_valid_order(graph, order)
+  claim if succeeds {
+    is_right(graph, result) and result.order == order and not result.is_optimal
+  }
+
   plans.schedule(graph, order)
 }
 
+// What every plan promises.
+spec fn is_right(graph: Graph, candidate: Plan) -> Bool {
+  replays_as_reported(graph, candidate)
+    and loses_nothing(graph, candidate.steps)
+    and if candidate.is_optimal { no_order_below(graph, candidate.peak) }
+}
+
 fn best_plan(graph: Graph, take best: Plan, budget: Size) -> Plan {
+  proved require is_right(graph, best) and not best.is_optimal
+  claim is_right(graph, result) and improves_on(result, old best)
+  claim if result.is_optimal { budget > 0 and Search.find_order returned :impossible }
+
   // People tend to write related work together, so their orders make good guides too.
   var guides: List<List<NodeId>> = [best.order]
   guides.push_unique(order_as_added(graph))
   guides.push_unique(depth_first_order(graph))
   for guide in guides {
+    invariant is_right(graph, best) and improves_on(best, old best) and not best.is_optimal
+
     keep_if_better(edit best, graph, guide)
     for preference in Preference.all {
+      invariant is_right(graph, best) and improves_on(best, old best) and not best.is_optimal
+
       keep_if_better(edit best, graph, greedy_order(graph, preference, guide))
     }
   }
@@ -54,10 +86,21 @@ fn best_plan(graph: Graph, take best: Plan, budget: Size) -> Plan {
   search_below(graph, best, budget)
 }
 
+spec fn improves_on(candidate: Plan, start: Plan) -> Bool {
+  candidate.peak < start.peak or candidate.order == start.order
+}
+
 // Keeps asking for an order that beats the best one, until there's none or the budget runs out.
 fn search_below(graph: Graph, take best: Plan, budget: Size) -> Plan {
+  proved require is_right(graph, best) and not best.is_optimal
+  claim is_right(graph, result) and improves_on(result, old best)
+  claim if result.is_optimal { budget > 0 and Search.find_order returned :impossible }
+
   var search = Search.new(graph, budget)
   loop {
+    invariant is_right(graph, best) and improves_on(best, old best) and not best.is_optimal
+    invariant search.graph == graph and search.budget <= budget
+
     match search.find_order(best.peak - 1, best.order) {
       :found(order) => keep_if_better(edit best, graph, order)
       :impossible => return Plan { ..best, is_optimal: true }
@@ -67,6 +110,9 @@ fn search_below(graph: Graph, take best: Plan, budget: Size) -> Plan {
 }
 
 fn keep_if_better(edit best: Plan, graph: Graph, order: [NodeId]) {
+  claim best == old best
+    or (best.peak < old best.peak and is_right(graph, best) and not best.is_optimal)
+
   candidate = schedule_proposal(graph, order)
   if candidate.peak < best.peak { best = candidate }
 }

@@ -100,7 +100,7 @@ fn Evaluation.size_if_needed(self, value: NodeId) -> Int {
 }
 
 pub fn Evaluation.run(edit self, node: NodeId) {
-  require @is_ready(node)
+  require @graph.has(node) and @is_ready(node)
   claim @graph == old @graph and @state() == (old self).state().with_item_at(node, true)
 
   spec before = @state()

@@ -11,7 +11,9 @@ pub fn NodeSet.new(node_count: Size) -> NodeSet {
   NodeSet { words: List.filled(node_count.ceil_div(64), 0) }
 }
 
-pub fn NodeSet.has(self, node: NodeId) -> Bool { @words[node / 64] & bit(node) != 0 }
+pub fn NodeSet.has(self, node: NodeId) -> Bool {
+  node >= 0 and @words.get(node / 64) is some(word) and word & bit(node) != 0
+}
 
 pub fn NodeSet.add(edit self, node: NodeId) {
   proved require node >= 0

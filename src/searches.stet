@@ -33,7 +33,7 @@ data Fork { ready: List<NodeId>, untried: List<NodeId> }
 data Turn { fork: Fork, node: NodeId }
 
 pub fn Search.new(graph: Graph, budget: Size) -> Search {
-  claim result.graph == graph
+  claim result.graph == graph and result.budget == budget
 
   Search {
     graph,
@@ -50,6 +50,8 @@ pub fn Search.find_order(edit self, limit: Int, guide: [NodeId]) -> Outcome {
   require limit <= @limit
   claim @graph == old @graph
   claim if result is :impossible { no_order_below(@graph, limit + 1) }
+  claim result is :out_of_budget or @budget < old @budget
+  claim @budget <= old @budget
   claim terminates
 
   proof dead_ends_stay_dead(@graph, @dead_ends, @limit, limit)
