@@ -77,8 +77,6 @@ fn best_plan(graph: Graph, take best: Plan, budget: Size) -> Plan {
 
     keep_if_better(edit best, graph, guide)
     for preference in Preference.all {
-      invariant is_right(graph, best) and improves_on(best, old best) and not best.is_optimal
-
       keep_if_better(edit best, graph, greedy_order(graph, preference, guide))
     }
   }
@@ -99,7 +97,6 @@ fn search_below(graph: Graph, take best: Plan, budget: Size) -> Plan {
   var search = Search.new(graph, budget)
   loop {
     invariant is_right(graph, best) and improves_on(best, old best) and not best.is_optimal
-    invariant search.graph == graph and search.budget <= budget
 
     match search.find_order(best.peak - 1, best.order) {
       :found(order) => keep_if_better(edit best, graph, order)

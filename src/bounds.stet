@@ -20,8 +20,6 @@ fn hungriest_node(graph: Graph) -> Int {
 
   var most = 0
   for id, node in graph.nodes {
-    invariant no_order_below(graph, most)
-
     proof every_order_runs(graph, id)
     inputs = node.inputs.sum(input => Int(graph.nodes[input].output_size))
     most = max(most, inputs + node.output_size + node.scratch_size)
@@ -48,7 +46,6 @@ fn lightest_finish(graph: Graph) -> Int {
     if not node.consumers.is_empty() { continue }
     inputs = node.inputs.sum(input => unrequested_size(graph.nodes[input]))
     in_use = requested + inputs + unrequested_size(node) + node.scratch_size
-    prove in_use == memory_as_last(graph, id)
     least = min(least else in_use, in_use)
   }
 

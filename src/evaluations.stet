@@ -84,7 +84,6 @@ pub fn Evaluation.growth(self, node: NodeId) -> Int {
     prove if is_ready {
       @has_one_use_left(input) == not memory.is_needed(@graph, after, input)
     } by {
-      prove @graph.nodes[input].consumers.has(node)
       count_left_with_flag(@graph.nodes[input].consumers, @state(), node, true)
     }
 

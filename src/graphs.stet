@@ -96,15 +96,7 @@ fn add_consumer(edit nodes: [Node], inputs: [NodeId], consumer: NodeId) {
     nodes[id].consumers == if inputs.has(id) { node.consumers + [consumer] } else { node.consumers }
   }
 
-  for at, input in inputs {
-    invariant every id, node in old nodes { differs_only_in_consumers(nodes[id], node) }
-    invariant every id, node in old nodes {
-      nodes[id].consumers
-        == if inputs[..at].has(id) { node.consumers + [consumer] } else { node.consumers }
-    }
-
-    nodes[input].consumers.push(consumer)
-  }
+  for input in inputs { nodes[input].consumers.push(consumer) }
 }
 
 // Marks a node's output as a result of the whole computation, so that it's never released.

@@ -39,10 +39,8 @@ pub spec fn can_finish_via(graph: Graph, done: [Bool], node: NodeId, limit: Int)
 pub proof fn finishes_by_some_node(graph: Graph, done: [Bool], limit: Int) {
   require done.size == graph.nodes.size
   claim can_finish(graph, done, limit)
-      == ((every flag in done { flag })
-        or any node in 0..done.size { can_finish_via(graph, done, node, limit) }) by {
-    unfold can_finish(graph, done, limit)
-  }
+    == ((every flag in done { flag })
+      or any node in 0..done.size { can_finish_via(graph, done, node, limit) })
 }
 
 pub proof fn more_room_does_no_harm(graph: Graph, done: [Bool], limit: Int, higher: Int) {
@@ -50,8 +48,6 @@ pub proof fn more_room_does_no_harm(graph: Graph, done: [Bool], limit: Int, high
   decreases done.count(flag => not flag)
   claim if can_finish(graph, done, limit) { can_finish(graph, done, higher) }
 
-  finishes_by_some_node(graph, done, limit)
-  finishes_by_some_node(graph, done, higher)
   prove every node in 0..done.size {
     if can_finish_via(graph, done, node, limit) { can_finish_via(graph, done, node, higher) }
   } by {
@@ -74,7 +70,6 @@ proof fn an_order_finishes(graph: Graph, order: [NodeId], at: Int, limit: Int) {
   spec done = flags_of(graph, order[..at])
   claim can_finish(graph, done, limit)
 
-  finishes_by_some_node(graph, done, limit)
   if at < order.size {
     an_order_finishes(graph, order, at + 1, limit)
     peak_covers_each_run(graph, order, at)
@@ -106,12 +101,9 @@ proof fn growth_only_falls(graph: Graph, done: [Bool], node: NodeId, other: Node
   claim held(graph, with_both) - held(graph, with_other)
     <= held(graph, with_node) - held(graph, done)
 
+  // Each side is the node's own output, less the inputs that it releases.
   memory.held_after_run(graph, done, node)
   memory.held_after_run(graph, with_other, node)
-  prove every input in graph.nodes[node].inputs {
-    if memory.is_needed(graph, with_both, input) { memory.is_needed(graph, with_node, input) }
-  }
-
   prove memory.unneeded_size(graph, with_node, graph.nodes[node].inputs)
     <= memory.unneeded_size(graph, with_both, graph.nodes[node].inputs)
 }
@@ -125,8 +117,6 @@ pub proof fn free_run_does_no_harm(graph: Graph, done: [Bool], node: NodeId, lim
   spec with_node = done.with_item_at(node, true)
   claim if can_finish(graph, done, limit) { can_finish(graph, with_node, limit) }
 
-  finishes_by_some_node(graph, done, limit)
-  finishes_by_some_node(graph, with_node, limit)
   prove every other in 0..done.size {
     if other != node and can_finish_via(graph, done, other, limit) {
       can_finish_via(graph, with_node, other, limit)
@@ -135,6 +125,8 @@ pub proof fn free_run_does_no_harm(graph: Graph, done: [Bool], node: NodeId, lim
     spec with_other = done.with_item_at(other, true)
     growth_only_falls(graph, done, node, other)
     free_run_does_no_harm(graph, with_other, node, limit)
+
+    // The two nodes can change places, and the rest of the order stays as it was.
     prove with_other.with_item_at(node, true) == with_node.with_item_at(other, true)
   }
 }

@@ -39,7 +39,6 @@ pub fn check_order(graph: Graph, order: [NodeId]) fails OrderError {
 
   var done = List.filled(graph.nodes.size, false)
   for at, node in order {
-    invariant is_valid_start(graph, order[..at])
     invariant done.size == graph.nodes.size
       and every id in 0..done.size { done[id] == order[..at].has(id) }
 

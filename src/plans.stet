@@ -38,6 +38,8 @@ pub fn schedule(graph: Graph, order: [NodeId]) -> Plan fails OrderError {
 
     invariant evaluation.graph == graph
       and evaluation.state() == memory.flags_of(graph, order[..at])
+
+    // Replaying the steps so far leads to where the evaluation is.
     invariant so_far.is_sound and so_far.order == order[..at] and so_far.done == evaluation.state()
     invariant so_far.alive == memory.alive(graph, so_far.done)
     invariant so_far.peak == peak

@@ -18,9 +18,6 @@ proof fn run_needs_its_inputs(graph: Graph, done: [Bool], node: NodeId) {
   spec others = range_list(0, done.size).map(value => all[value] and not inputs.has(value))
   prove every input in inputs { all[input] } by { prove graph.nodes[input].consumers.has(node) }
   memory.size_differs_among(graph, all, others, inputs)
-  prove memory.size_among(graph, inputs, others) == 0
-  prove memory.size_among(graph, inputs, all)
-    == inputs.sum(input => Int(graph.nodes[input].output_size))
 }
 
 proof fn every_order_runs(graph: Graph, node: NodeId) {
@@ -54,11 +51,6 @@ spec fn memory_as_last(graph: Graph, id: NodeId) -> Int {
 proof fn held_at_the_end(graph: Graph, done: [Bool]) {
   require done.size == graph.nodes.size and every flag in done { flag }
   claim memory.held(graph, done) == requested_size(graph)
-
-  prove every id, node in graph.nodes { alive(graph, done)[id] == node.is_requested }
-  prove memory.size_of(graph, alive(graph, done)) == requested_size(graph) by {
-    unfold memory.size_of(graph, alive(graph, done))
-  }
 }
 
 proof fn last_run_of(graph: Graph, order: [NodeId]) {
@@ -70,13 +62,10 @@ proof fn last_run_of(graph: Graph, order: [NodeId]) {
 
   if graph.nodes[last].consumers.first() is some(consumer) and order.find(consumer) is some(at) {
     prove graph.nodes[consumer].inputs.has(last)
-    prove order[..at].has(last)
   }
 
   spec done = flags_of(graph, order[..order.size - 1])
   spec all_done = done.with_item_at(last, true)
   memory.held_after_run(graph, done, last)
   held_at_the_end(graph, all_done)
-  prove memory.unneeded_size(graph, all_done, graph.nodes[last].inputs)
-    == graph.nodes[last].inputs.sum(input => unrequested_size(graph.nodes[input]))
 }

@@ -13,13 +13,6 @@ proof fn count_left_with_flag(nodes: [NodeId], done: [Bool], node: NodeId, flag:
   require are_ascending(nodes, 0, done.size) and 0 <= node < done.size and done[node] != flag
   claim count_left(nodes, done.with_item_at(node, flag))
     == count_left(nodes, done) + if not nodes.has(node) { 0 } else if flag { -1 } else { 1 }
-
-  spec after = done.with_item_at(node, flag)
-  if nodes.find(node) is some(at) {
-    count_differs_at(nodes, at, id => done.get(id) == false, id => after.get(id) == false)
-  } else {
-    count_same(nodes, id => done.get(id) == false, id => after.get(id) == false)
-  }
 }
 
 proof fn counts_with_flag(graph: Graph, done: [Bool], node: NodeId, flag: Bool) {
@@ -31,15 +24,11 @@ proof fn counts_with_flag(graph: Graph, done: [Bool], node: NodeId, flag: Bool) 
     count_left(other.inputs, after)
       == count_left(other.inputs, done)
         + if graph.nodes[node].consumers.has(id) { change } else { 0 }
-  } by {
-    count_left_with_flag(other.inputs, done, node, flag)
   }
 
   claim every id, other in graph.nodes {
     count_left(other.consumers, after)
       == count_left(other.consumers, done)
         + if graph.nodes[node].inputs.has(id) { change } else { 0 }
-  } by {
-    count_left_with_flag(other.consumers, done, node, flag)
   }
 }

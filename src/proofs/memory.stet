@@ -33,9 +33,6 @@ pub proof fn size_differs_among(graph: Graph, a: [Bool], b: [Bool], values: [Nod
     spec between = a.with_item_at(last, b[last])
     size_with_flag(graph, a, last, b[last])
     size_differs_among(graph, between, b, rest)
-    prove size_among(graph, rest, between) == size_among(graph, rest, a)
-  } else {
-    prove a == b
   }
 }
 
@@ -55,8 +52,6 @@ pub proof fn only_inputs_stop_being_needed(graph: Graph, done: [Bool], node: Nod
   claim every value in 0..done.size {
     graph.nodes[node].inputs.has(value)
       or is_needed(graph, done, value) == is_needed(graph, done.with_item_at(node, true), value)
-  } by {
-    prove graph.nodes[value].consumers.has(node) == graph.nodes[node].inputs.has(value)
   }
 }
 
@@ -72,8 +67,6 @@ pub proof fn held_after_run(graph: Graph, done: [Bool], node: NodeId) {
       + (if is_needed(graph, done, node) { graph.nodes[node].output_size } else { 0 })
 
   spec made = alive(graph, done).with_item_at(node, is_needed(graph, done, node))
-  size_with_flag(graph, alive(graph, done), node, is_needed(graph, done, node))
-  only_inputs_stop_being_needed(graph, done, node)
   size_differs_among(graph, made, alive(graph, after), inputs)
   prove every input in inputs { made[input] } by { prove graph.nodes[input].consumers.has(node) }
   prove size_among(graph, inputs, made)

@@ -14,6 +14,8 @@ pub proof fn sound_steps_lose_nothing(graph: Graph, steps: [Step]) {
   if steps.last() is some(last) {
     spec earlier = steps[..steps.size - 1]
     sound_steps_lose_nothing(graph, earlier)
+
+    // What a run reads was still needed, so it isn't one of the values that were released.
     if last is :run(node) {
       prove every input in graph.nodes[node].inputs {
         memory.is_needed(graph, replay(graph, earlier).done, input)
