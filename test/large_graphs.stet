@@ -1,0 +1,43 @@
+// Plans graphs that are deep enough to overflow a recursion, or wide enough to show up quadratic
+// work, and one that the search can only leave by running out of budget.
+
+import lowmem { Graph }
+
+const node_count = 300_000
+
+data WrongPlan { shape: Text }
+
+fn check(shape: Str, graph: Graph, peak: Int, is_optimal: Bool) {
+  plan = lowmem.plan(graph)
+  Console.print("{shape}: peak {plan.peak}, optimal {plan.is_optimal}")
+  if plan.peak != peak or plan.is_optimal != is_optimal { fail WrongPlan { shape } }
+  if plan.steps.size != 2 * graph.nodes.size { fail WrongPlan { shape } }
+}
+
+fn chain() -> Graph {
+  var graph = Graph.new(), last = graph.add(1)
+  for _ in 1..node_count { last = graph.add(1, [last]) }
+  graph
+}
+
+// Each page is read by its summary and by one last node, which also reads all the summaries.
+fn fan() -> Graph {
+  var graph = Graph.new()
+  pages = List.filled_by(node_count / 2, _ => graph.add(2))
+  summaries = pages.map(page => graph.add(1, [page]))
+  _ = graph.add(1, pages + summaries)
+  graph
+}
+
+// A full binary tree of 2^16 leaves, which is added a level at a time.
+fn tree() -> Graph {
+  var graph = Graph.new(), level = List.filled_by(1 << 16, _ => graph.add(1))
+  while level.size > 1 { level = level.chunks(2).map(pair => graph.add(1, pair)) }
+  graph
+}
+
+fn main() {
+  check("chain", chain(), peak: 2, is_optimal: true)
+  check("fan", fan(), peak: 3 * node_count / 2 + 1, is_optimal: true)
+  check("tree", tree(), peak: 18, is_optimal: false)
+}
