@@ -4,6 +4,7 @@
 - **Does a node run if no requested output depends on it?** The spec speaks of ordering "the nodes", so every node runs, since it may be there for its effect, such as saving a file. To skip a node, leave it out of the graph.
 - **Can a node write its output over an input?** The spec says that an output lives until its last consumer *finishes*, so it can't. A running node's inputs, output and scratch space all count at once.
 - **What if the user's order isn't valid?** It's refused, with the first mistake in it. Ignoring it would silently drop the promise to do no worse.
+- **When is a search complete?** When it has ruled out every lower peak. It may do that in its first move, as when one node and its inputs already need the whole peak, so a large graph can be called optimal too. "Small" is left to the budget, with no limit on the number of nodes.
 
 ## Rules that must always hold
 1. Every node runs exactly once, and only after all of its inputs.

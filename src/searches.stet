@@ -45,7 +45,7 @@ pub fn Search.new(graph: Graph, budget: Size) -> Search {
 }
 
 // Looks for an order whose peak is at most `limit`. It tries the nodes in the guide's order, so
-// that it only departs from a good order where it has to.
+// that it only departs from a good order where it has to. The guide has to be valid.
 pub fn Search.find_order(edit self, limit: Int, guide: [NodeId]) -> Outcome {
   require limit <= @limit
   claim @graph == old @graph
