@@ -29,7 +29,7 @@ pub const default_budget = 10_000_000
 // about one node or edge that it looks at. A budget of 0 turns the search off.
 pub fn plan(graph: Graph, budget: Size = default_budget) -> Plan {
   claim is_right(graph, result)
-  claim result.peak <= peak_of(graph, order_as_added(graph))
+  claim keeps_or_beats(graph, result, order_as_added(graph))
   claim if result.is_optimal { budget > 0 and Search.find_order returned :impossible }
 
   best_plan(graph, schedule_proposal(graph, order_as_added(graph)), budget)
@@ -40,7 +40,11 @@ pub fn improve(graph: Graph, order: [NodeId], budget: Size = default_budget) -> 
     fails OrderError {
   claim succeeds == is_valid_order(graph, order)
   claim if succeeds { is_right(graph, result) }
-  claim if succeeds { result.peak < peak_of(graph, order) or result.order == order }
+  claim if succeeds { keeps_or_beats(graph, result, order) }
+  claim if succeeds and result.order != order {
+    keeps_or_beats(graph, result, order_as_added(graph))
+  }
+
   claim if succeeds and result.is_optimal { budget > 0 and Search.find_order returned :impossible }
 
   best_plan(graph, plans.schedule(graph, order), budget)
@@ -63,17 +67,29 @@ spec fn is_right(graph: Graph, candidate: Plan) -> Bool {
     and if candidate.is_optimal { no_order_below(graph, candidate.peak) }
 }
 
+// The plan only departs from the order for a lower peak, so the order wins a tie.
+spec fn keeps_or_beats(graph: Graph, candidate: Plan, order: [NodeId]) -> Bool {
+  require every node in order { graph.has(node) }
+
+  candidate.order == order or candidate.peak < peak_of(graph, order)
+}
+
 fn best_plan(graph: Graph, take best: Plan, budget: Size) -> Plan {
   proved require is_right(graph, best) and not best.is_optimal
   claim is_right(graph, result) and improves_on(result, old best)
+  claim result.order == old best.order or keeps_or_beats(graph, result, order_as_added(graph))
   claim if result.is_optimal { budget > 0 and Search.find_order returned :impossible }
 
   // People tend to write related work together, so their orders make good guides too.
   var guides: List<List<NodeId>> = [best.order]
   guides.push_unique(order_as_added(graph))
   guides.push_unique(depth_first_order(graph))
+
+  // The first order to reach a peak keeps it, so this one goes ahead of the package's own.
+  keep_if_better(edit best, graph, order_as_added(graph))
+  spec start = best
   for guide in guides {
-    invariant is_right(graph, best) and improves_on(best, old best) and not best.is_optimal
+    invariant is_right(graph, best) and improves_on(best, start) and not best.is_optimal
 
     keep_if_better(edit best, graph, guide)
     for preference in Preference.all {
@@ -107,9 +123,13 @@ fn search_below(graph: Graph, take best: Plan, budget: Size) -> Plan {
 }
 
 fn keep_if_better(edit best: Plan, graph: Graph, order: [NodeId]) {
+  proved require is_right(graph, best)
   claim best == old best
     or (best.peak < old best.peak and is_right(graph, best) and not best.is_optimal)
+  claim best == old best or best.order == order
+  claim best.peak <= peak_of(graph, order)
 
+  if order == best.order { return }
   candidate = schedule_proposal(graph, order)
   if candidate.peak < best.peak { best = candidate }
 }

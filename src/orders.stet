@@ -54,7 +54,12 @@ pub fn check_order(graph: Graph, order: [NodeId]) fails OrderError {
   if done.find(false) is some(node) { fail :missing(node) }
 }
 
-pub fn order_as_added(graph: Graph) -> List<NodeId> { List.filled_by(graph.nodes.size, id => id) }
+pub fn order_as_added(graph: Graph) -> List<NodeId> {
+  claim result == range_list(0, graph.nodes.size)
+  claim is_valid_order(graph, result)
+
+  List.filled_by(graph.nodes.size, id => id)
+}
 
 // Each node's position in a valid order.
 pub fn positions_in(order: [NodeId]) -> List<Size> {

@@ -60,3 +60,29 @@ test "a supplied order is improved by releasing early, even with no search" {
 
   expect wins > 0
 }
+
+test "the order that the nodes were added in wins a tie with a greedy one" {
+  var graph = Graph.new()
+  for _ in 0..2 { _ = graph.add(1, [graph.add(5)]) }
+
+  // A greedy order that this guides is [2, 3, 0, 1], whose peak is just as low.
+  expect improve(graph, [2, 0, 3, 1]).order == [0, 1, 2, 3]
+}
+
+test "when orders tie, the supplied one is kept, or else the one that the nodes were added in" {
+  budget = each(0, default_budget)
+  for seed in 0..500 {
+    jobs = random_jobs(seed, seed % 12)
+    (graph, supplied) = (graph_of(jobs), random_order(jobs, seed))
+    as_added = plan_in_order(graph, List.filled_by(jobs.size, id => id))
+    planned = plan(graph, budget)
+    expect planned.peak < as_added.peak or planned.order == as_added.order
+
+    improved = improve(graph, supplied, budget)
+    if improved.peak == plan_in_order(graph, supplied).peak {
+      expect improved.order == supplied
+    } else {
+      expect improved.peak < as_added.peak or improved.order == as_added.order
+    }
+  }
+}
