@@ -31,6 +31,7 @@ pub fn plan(graph: Graph, budget: Size = default_budget) -> Plan {
   claim is_right(graph, result)
   claim keeps_or_beats(graph, result, order_as_added(graph))
   claim if result.is_optimal { budget > 0 and Search.find_order returned :impossible }
+  claim searches_once_with(budget)
 
   best_plan(graph, schedule_proposal(graph, order_as_added(graph)), budget)
 }
@@ -46,6 +47,7 @@ pub fn improve(graph: Graph, order: [NodeId], budget: Size = default_budget) -> 
   }
 
   claim if succeeds and result.is_optimal { budget > 0 and Search.find_order returned :impossible }
+  claim if succeeds { searches_once_with(budget) }
 
   best_plan(graph, plans.schedule(graph, order), budget)
 }
@@ -65,6 +67,11 @@ spec fn is_right(graph: Graph, candidate: Plan) -> Bool {
   replays_as_reported(graph, candidate)
     and loses_nothing(graph, candidate.steps)
     and if candidate.is_optimal { no_order_below(graph, candidate.peak) }
+}
+
+// There's one search, and it starts with exactly this budget.
+spec fn searches_once_with(budget: Int) -> Bool {
+  Search.new.calls.size == 1 and every Search.new(_, given) returned _ { given == budget }
 }
 
 // The plan only departs from the order for a lower peak, so the order wins a tie.
