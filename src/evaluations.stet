@@ -2,6 +2,8 @@
 
 part proofs/evaluations
 
+must not panic
+
 import ./graphs { Graph, NodeId, are_ascending }
 import ./memory
 import ./node_sets { NodeSet }
@@ -42,12 +44,14 @@ pub fn Evaluation.new(graph: Graph) -> Evaluation {
 }
 
 pub fn Evaluation.is_ready(self, node: NodeId) -> Bool {
+  require @graph.has(node)
   claim result == memory.is_ready(@graph, @state(), node)
 
   not @done.has(node) and @inputs_left[node] == 0
 }
 
 pub fn Evaluation.is_needed(self, value: NodeId) -> Bool {
+  proved require @graph.has(value)
   claim result == memory.is_needed(@graph, @state(), value)
 
   @graph.nodes[value].is_requested or @consumers_left[value] > 0
@@ -55,46 +59,47 @@ pub fn Evaluation.is_needed(self, value: NodeId) -> Bool {
 
 // Whether running the value's next consumer lets it be released.
 pub fn Evaluation.has_one_use_left(self, value: NodeId) -> Bool {
+  proved require @graph.has(value)
+
   not @graph.nodes[value].is_requested and @consumers_left[value] == 1
 }
 
 // The memory that's in use while a ready node runs.
 pub fn Evaluation.memory_to_run(self, node: NodeId) -> Int {
+  proved require memory.is_ready(@graph, @state(), node)
   claim result == memory.memory_to_run(@graph, @state(), node)
 
+  proof memory.run_fits(@graph, @state(), node)
   @held + @graph.nodes[node].output_size + @graph.nodes[node].scratch_size
 }
 
 // How much more is held once a ready node has run. It's negative if more is released than made.
 pub fn Evaluation.growth(self, node: NodeId) -> Int {
-  claim if memory.is_ready(@graph, @state(), node) {
-    @held + result == memory.held(@graph, @state().with_item_at(node, true))
-  }
+  proved require memory.is_ready(@graph, @state(), node)
+  claim @held + result == memory.held(@graph, @state().with_item_at(node, true))
 
   inputs = @graph.nodes[node].inputs
   var change = @size_if_needed(node)
   spec made = change
   spec after = @state().with_item_at(node, true)
-  spec is_ready = memory.is_ready(@graph, @state(), node)
   for at, input in inputs {
-    invariant if is_ready {
-      change == made - memory.unneeded_size(@graph, after, inputs[..at])
-    }
+    invariant change == made - memory.unneeded_size(@graph, after, inputs[..at])
 
-    prove if is_ready {
-      @has_one_use_left(input) == not memory.is_needed(@graph, after, input)
-    } by {
+    proof memory.unneeded_inputs_fit(@graph, after, node, at + 1)
+    prove @has_one_use_left(input) == not memory.is_needed(@graph, after, input) by {
       count_left_with_flag(@graph.nodes[input].consumers, @state(), node, true)
     }
 
     if @has_one_use_left(input) { change -= @graph.nodes[input].output_size }
   }
 
-  proof if is_ready { memory.held_after_run(@graph, @state(), node) }
+  proof memory.held_after_run(@graph, @state(), node)
   change
 }
 
 fn Evaluation.size_if_needed(self, value: NodeId) -> Int {
+  proved require @graph.has(value)
+
   if @is_needed(value) { @graph.nodes[value].output_size } else { 0 }
 }
 
@@ -104,6 +109,7 @@ pub fn Evaluation.run(edit self, node: NodeId) {
 
   spec before = @state()
   proof counts_with_flag(@graph, before, node, true)
+  proof memory.size_fits(@graph, memory.alive(@graph, before.with_item_at(node, true)))
   @held += @growth(node)
   @done.add(node)
   prove @done.flags(@graph.nodes.size) == before.with_item_at(node, true)
@@ -121,6 +127,7 @@ pub fn Evaluation.undo(edit self, node: NodeId) {
   for at, input in inputs {
     invariant released == memory.unneeded_size(@graph, @state(), inputs[..at])
 
+    proof memory.unneeded_inputs_fit(@graph, @state(), node, at + 1)
     if not @is_needed(input) { released += @graph.nodes[input].output_size }
   }
 
@@ -129,6 +136,7 @@ pub fn Evaluation.undo(edit self, node: NodeId) {
   prove memory.is_needed(@graph, earlier, node) == memory.is_needed(@graph, @state(), node)
   proof memory.held_after_run(@graph, earlier, node)
   proof counts_with_flag(@graph, @state(), node, false)
+  proof memory.size_fits(@graph, memory.alive(@graph, earlier))
   @held += released - @size_if_needed(node)
   @done.remove(node)
   prove @done.flags(@graph.nodes.size) == earlier
@@ -138,6 +146,7 @@ pub fn Evaluation.undo(edit self, node: NodeId) {
 
 fn add_to_counts(edit counts: [Int], nodes: [NodeId], change: Int) {
   proved require are_ascending(nodes, 0, counts.size)
+  proved require -1 <= change <= 1 and every count in counts { 0 <= count < Int.max_value() }
   claim every id in 0..counts.size {
     counts[id] == (old counts)[id] + if nodes.has(id) { change } else { 0 }
   }

@@ -1,5 +1,7 @@
 // A set of a graph's nodes, at one bit each. Unlike a BitSet, it can be the key of a Set.
 
+must not panic
+
 import ./graphs { NodeId }
 
 pub type NodeSet { words: List<u64> }
@@ -16,7 +18,7 @@ pub fn NodeSet.has(self, node: NodeId) -> Bool {
 }
 
 pub fn NodeSet.add(edit self, node: NodeId) {
-  proved require node >= 0
+  proved require node >= 0 and @has_room_for(node + 1)
   claim @word_count() == (old self).word_count()
   claim every other in 0..64 * @word_count() {
     @has(other) == (other == node or (old self).has(other))
@@ -26,7 +28,7 @@ pub fn NodeSet.add(edit self, node: NodeId) {
 }
 
 pub fn NodeSet.remove(edit self, node: NodeId) {
-  proved require node >= 0
+  proved require node >= 0 and @has_room_for(node + 1)
   claim @word_count() == (old self).word_count()
   claim every other in 0..64 * @word_count() {
     @has(other) == (other != node and (old self).has(other))
@@ -37,7 +39,11 @@ pub fn NodeSet.remove(edit self, node: NodeId) {
 
 pub fn NodeSet.word_count(self) -> Size { @words.size }
 
-fn bit(node: NodeId) -> u64 { u64(1) << (node % 64) }
+fn bit(node: NodeId) -> u64 {
+  require node >= 0
+
+  u64(1) << (node % 64)
+}
 
 pub spec fn NodeSet.has_room_for(self, node_count: Int) -> Bool { node_count <= 64 * @word_count() }
 

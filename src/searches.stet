@@ -117,6 +117,9 @@ fn Fork.new(
 
   proof optimality.finishes_by_some_node(graph, done, limit)
   var untried = ready.filter(node => evaluation.memory_to_run(node) <= limit)
+  prove every node in 0..done.size {
+    if can_finish_via(graph, done, node, limit) { untried.has(node) }
+  }
 
   // If a node fits and releases as much as it makes, running it now can only lower what's held
   // later. So if any order works from here, one that starts with that node does.

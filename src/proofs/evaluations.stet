@@ -4,7 +4,8 @@ part of evaluations
 spec fn count_left(nodes: [NodeId], done: [Bool]) -> Int {
   opaque
 
-  claim result >= 0 and (result == 0) == every node in nodes { done.get(node) != false }
+  claim 0 <= result <= nodes.size
+    and (result == 0) == every node in nodes { done.get(node) != false }
 
   nodes.count(node => done.get(node) == false)
 }

@@ -72,3 +72,44 @@ pub proof fn held_after_run(graph: Graph, done: [Bool], node: NodeId) {
   prove size_among(graph, inputs, made)
     == size_among(graph, inputs, alive(graph, after)) + unneeded_size(graph, after, inputs)
 }
+
+// Why no amount of memory overflows: it's a part of the graph's total size, which is an Int.
+pub proof fn size_fits(graph: Graph, flags: [Bool]) {
+  require flags.size == graph.nodes.size
+  claim size_of(graph, flags) + graph.nodes.sum(node => Int(node.scratch_size)) <= graph.total_size
+
+  prove size_of(graph, flags) <= graph.nodes.sum(node => Int(node.output_size))
+}
+
+pub proof fn run_fits(graph: Graph, done: [Bool], node: NodeId) {
+  require done.size == graph.nodes.size and graph.has(node) and not done[node]
+  claim memory_to_run(graph, done, node) <= graph.total_size
+
+  size_with_flag(graph, alive(graph, done), node, true)
+  size_fits(graph, alive(graph, done).with_item_at(node, true))
+}
+
+pub proof fn inputs_fit(graph: Graph, node: NodeId) {
+  require graph.has(node)
+
+  spec inputs = graph.nodes[node].inputs
+  claim inputs.sum(input => Int(graph.nodes[input].output_size))
+      + graph.nodes[node].output_size
+      + graph.nodes[node].scratch_size
+    <= graph.total_size
+
+  size_of_nothing(graph, flags_of(graph, []))
+  size_differs_among(graph, flags_of(graph, inputs), flags_of(graph, []), inputs)
+  size_with_flag(graph, flags_of(graph, inputs), node, true)
+  size_fits(graph, flags_of(graph, inputs).with_item_at(node, true))
+}
+
+pub proof fn unneeded_inputs_fit(graph: Graph, done: [Bool], node: NodeId, count: Int) {
+  require done.size == graph.nodes.size and graph.has(node)
+  require 0 <= count <= graph.nodes[node].inputs.size
+  claim 0 <= unneeded_size(graph, done, graph.nodes[node].inputs[..count]) <= graph.total_size
+
+  inputs_fit(graph, node)
+  prove unneeded_size(graph, done, graph.nodes[node].inputs[..count])
+    <= graph.nodes[node].inputs[..count].sum(input => Int(graph.nodes[input].output_size))
+}
