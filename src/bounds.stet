@@ -10,6 +10,7 @@ import ./orders { is_valid_order }
 
 pub fn lower_bound(graph: Graph) -> Int {
   claim no_order_below(graph, result)
+  claim never panics
 
   max(hungriest_node(graph), lightest_finish(graph))
 }
@@ -21,6 +22,8 @@ fn hungriest_node(graph: Graph) -> Int {
   var most = 0
   for id, node in graph.nodes {
     proof every_order_runs(graph, id)
+    proof memory.inputs_fit(graph, id)
+    prove 0 <= node.inputs.sum(input => Int(graph.nodes[input].output_size)) <= graph.total_size
     inputs = node.inputs.sum(input => Int(graph.nodes[input].output_size))
     most = max(most, inputs + node.output_size + node.scratch_size)
   }
@@ -32,6 +35,7 @@ fn hungriest_node(graph: Graph) -> Int {
 fn lightest_finish(graph: Graph) -> Int {
   claim no_order_below(graph, result)
 
+  prove 0 <= requested_size(graph) <= graph.total_size
   requested = graph.nodes.sum(node => node.output_size - unrequested_size(node))
   var least: Int? = none
   for id, node in graph.nodes {
@@ -44,6 +48,8 @@ fn lightest_finish(graph: Graph) -> Int {
     invariant id > 0 or least is none
 
     if not node.consumers.is_empty() { continue }
+    proof last_run_fits(graph, id)
+    prove node.inputs.sum(input => unrequested_size(graph.nodes[input])) >= 0
     inputs = node.inputs.sum(input => unrequested_size(graph.nodes[input]))
     in_use = requested + inputs + unrequested_size(node) + node.scratch_size
     least = min(least else in_use, in_use)

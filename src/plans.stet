@@ -28,6 +28,7 @@ pub fn schedule(graph: Graph, order: [NodeId]) -> Plan fails OrderError {
   claim if succeeds { result.order == order and not result.is_optimal }
   claim if succeeds { replays_as_reported(graph, result) }
   claim if succeeds { loses_nothing(graph, result.steps) }
+  claim never panics
 
   check_order(graph, order)
 
@@ -66,6 +67,7 @@ pub fn schedule(graph: Graph, order: [NodeId]) -> Plan fails OrderError {
   }
 
   proof replays.sound_steps_lose_nothing(graph, steps)
+  proof replays.sound_steps_name_nodes(graph, steps)
   alive_at_peak = if peak_step is some(at) { alive_after(graph, steps[..at + 1]) } else { [] }
   Plan { order, steps, peak, peak_step, alive_at_peak, is_optimal: false }
 }
@@ -103,6 +105,7 @@ spec fn only_released(graph: Graph, before: Replay, after: Replay, values: [Node
 }
 
 fn alive_after(graph: Graph, steps: [Step]) -> List<NodeId> {
+  proved require every step in steps { graph.has(replays.node_of(step)) }
   claim lists(result, replay(graph, steps).alive)
 
   var is_alive = List.filled(graph.nodes.size, false)

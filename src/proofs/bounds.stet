@@ -69,3 +69,13 @@ proof fn last_run_of(graph: Graph, order: [NodeId]) {
   memory.held_after_run(graph, done, last)
   held_at_the_end(graph, all_done)
 }
+
+proof fn last_run_fits(graph: Graph, last: NodeId) {
+  require graph.has(last) and graph.nodes[last].consumers.is_empty()
+  claim memory_as_last(graph, last) <= graph.total_size
+
+  spec done = range_list(0, graph.nodes.size).map(node => node != last)
+  memory.run_fits(graph, done, last)
+  memory.held_after_run(graph, done, last)
+  held_at_the_end(graph, done.with_item_at(last, true))
+}

@@ -23,3 +23,16 @@ pub proof fn sound_steps_lose_nothing(graph: Graph, steps: [Step]) {
     }
   }
 }
+
+pub spec fn node_of(step: Step) -> NodeId {
+  match step {
+    :run(node) | :release(node) => node
+  }
+}
+
+pub proof fn sound_steps_name_nodes(graph: Graph, steps: [Step]) {
+  require replay(graph, steps).is_sound
+  claim every step in steps { graph.has(node_of(step)) }
+
+  if not steps.is_empty() { sound_steps_name_nodes(graph, steps[..steps.size - 1]) }
+}
