@@ -1,3 +1,6 @@
+import graph as digraph
+import ../tests/model { graph_of, random_jobs }
+
 test "a branch is finished before the next one starts" {
   var graph = Graph.new()
   (left, right) = (graph.add(9), graph.add(9))
@@ -20,4 +23,14 @@ test "a requested output is made after work that leaves nothing behind" {
   dropped = graph.add(5)
   graph.request(kept)
   expect depth_first_order(graph) == [dropped, kept]
+}
+
+test "the walk agrees with the graph package's" {
+  for seed in 0..300 {
+    graph = graph_of(random_jobs(seed, seed % 40))
+    inputs = graph.nodes.map(node => node.inputs.sorted_by(id => graph.nodes[id].output_size))
+    sinks = orders.order_as_added(graph).filter(id => graph.nodes[id].consumers.is_empty())
+    expected = digraph.Graph.of_lists(inputs).postorder(sinks).map(id => Int(id))
+    expect postorder(graph, inputs, sinks) == expected
+  }
 }
