@@ -9,7 +9,7 @@ import ./optimality { no_order_below, peak_covers_each_run }
 import ./orders { is_valid_order }
 
 pub fn lower_bound(graph: Graph) -> Int {
-  claim no_order_below(graph, result)
+  claim result >= 0 and no_order_below(graph, result)
   claim never panics
 
   max(hungriest_node(graph), lightest_finish(graph))
@@ -17,7 +17,7 @@ pub fn lower_bound(graph: Graph) -> Int {
 
 // Every node runs at some point, with all its inputs alive.
 fn hungriest_node(graph: Graph) -> Int {
-  claim no_order_below(graph, result)
+  claim result >= 0 and no_order_below(graph, result)
 
   var most = 0
   for id, node in graph.nodes {

@@ -2,7 +2,7 @@
 
 import ./evaluations { Evaluation }
 import ./graphs { Graph, NodeId }
-import ./orders { positions_in }
+import ./orders { is_valid_order, positions_in }
 
 pub type Preference =
   // Run the node that adds least to the memory that's held.
@@ -10,9 +10,11 @@ pub type Preference =
   // Follow the guide, but first run any node that releases at least as much as it makes.
   | early_release
 
-// `guide` is a valid order, which settles ties.
+// The guide settles ties.
 pub fn greedy_order(graph: Graph, preference: Preference, guide: [NodeId]) -> List<NodeId> {
-  var queue = Queue.new(preference, guide), evaluation = Evaluation.new(graph)
+  proved require is_valid_order(graph, guide)
+
+  var queue = Queue.new(graph, preference, guide), evaluation = Evaluation.new(graph)
   for node in guide { queue.offer(evaluation, node) }
 
   var order = List<NodeId>()
@@ -46,9 +48,15 @@ fn is_before(a: Entry, b: Entry) -> Bool {
   (a.score, a.position_in_guide) < (b.score, b.position_in_guide)
 }
 
-fn Queue.new(preference: Preference, guide: [NodeId]) -> Queue {
-  positions_in_guide = positions_in(guide)
-  Queue { preference, positions_in_guide, growths: List.filled(guide.size, none), entries: Heap() }
+fn Queue.new(graph: Graph, preference: Preference, guide: [NodeId]) -> Queue {
+  proved require is_valid_order(graph, guide)
+
+  Queue {
+    preference,
+    positions_in_guide: positions_in(graph, guide),
+    growths: List.filled(graph.nodes.size, none),
+    entries: Heap(),
+  }
 }
 
 // Adds the node if it's ready.

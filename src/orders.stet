@@ -62,8 +62,11 @@ pub fn order_as_added(graph: Graph) -> List<NodeId> {
 }
 
 // Each node's position in a valid order.
-pub fn positions_in(order: [NodeId]) -> List<Size> {
-  var positions = List<Size>.filled(order.size, 0)
+pub fn positions_in(graph: Graph, order: [NodeId]) -> List<Size> {
+  proved require is_valid_order(graph, order)
+  claim result.size == graph.nodes.size
+
+  var positions = List<Size>.filled(graph.nodes.size, 0)
   for position, node in order { positions[node] = position }
   positions
 }

@@ -8,8 +8,8 @@ import ./evaluations { Evaluation }
 import ./graphs { Graph, NodeId }
 import ./memory
 import ./node_sets { NodeSet }
-import ./optimality { can_finish, can_finish_via, no_order_below }
-import ./orders { order_as_added, positions_in }
+import ./optimality { can_finish, can_finish_via, fits, no_order_below }
+import ./orders { is_valid_order, order_as_added, positions_in }
 
 pub type Outcome = found(List<NodeId>) | impossible | out_of_budget
 
@@ -23,7 +23,7 @@ pub type Search {
   // The work that's left, in units of about one node, edge or word that's looked at.
   pub readonly budget: Size,
 }
-  claim no_order_below(@graph, @lower_bound)
+  claim @lower_bound >= 0 and no_order_below(@graph, @lower_bound)
   claim are_dead_ends(@graph, @dead_ends, @limit)
 
 // A point on the search's path. Of the nodes that are ready there, the last untried one is next.
@@ -33,7 +33,7 @@ data Fork { ready: List<NodeId>, untried: List<NodeId> }
 data Turn { fork: Fork, node: NodeId }
 
 pub fn Search.new(graph: Graph, budget: Size) -> Search {
-  claim result.graph == graph and result.budget == budget
+  claim result.graph == graph and result.budget == budget and result.limit == Int.max_value()
 
   Search {
     graph,
@@ -45,13 +45,19 @@ pub fn Search.new(graph: Graph, budget: Size) -> Search {
 }
 
 // Looks for an order whose peak is at most `limit`. It tries the nodes in the guide's order, so
-// that it only departs from a good order where it has to. The guide has to be valid.
+// that it only departs from a good order where it has to.
 pub fn Search.find_order(edit self, limit: Int, guide: [NodeId]) -> Outcome {
   require limit <= @limit
-  claim @graph == old @graph
+  proved require is_valid_order(@graph, guide)
+  claim @graph == old @graph and @limit == limit
+  claim if result is :found(order) {
+    is_valid_order(@graph, order) and memory.peak_of(@graph, order) <= limit
+  }
+
   claim if result is :impossible { no_order_below(@graph, limit + 1) }
   claim result is :out_of_budget or @budget < old @budget
   claim @budget <= old @budget
+  claim never panics
   claim terminates
 
   proof dead_ends_stay_dead(@graph, @dead_ends, @limit, limit)
@@ -59,9 +65,11 @@ pub fn Search.find_order(edit self, limit: Int, guide: [NodeId]) -> Outcome {
   if not spend(edit @budget, 1 + @graph.nodes.size) { return :out_of_budget }
   if limit < @lower_bound { return :impossible }
 
-  positions = positions_in(guide)
+  positions = positions_in(@graph, guide)
   var evaluation = Evaluation.new(@graph), path = List<Turn>()
-  sources = order_as_added(@graph).filter(node => evaluation.is_ready(node))
+  nodes = order_as_added(@graph)
+  prove every node in nodes { evaluation.graph.has(node) }
+  sources = nodes.filter(node => evaluation.is_ready(node))
   var fork = Fork.new(evaluation, sources, limit, positions)
   while path.size < @graph.nodes.size {
     invariant @graph == old @graph
@@ -71,6 +79,7 @@ pub fn Search.find_order(edit self, limit: Int, guide: [NodeId]) -> Outcome {
     invariant are_dead_ends(@graph, @dead_ends, limit)
     invariant leads_to(@graph, path, evaluation.state(), limit)
     invariant lists_ready(@graph, evaluation.state(), fork.ready)
+    invariant all_fit(@graph, evaluation.state(), fork.untried, limit)
     invariant misses_nothing(@graph, evaluation.state(), fork.untried, limit)
     decreases (@budget, path.size)
 
@@ -101,6 +110,7 @@ pub fn Search.find_order(edit self, limit: Int, guide: [NodeId]) -> Outcome {
     fork = Fork.new(evaluation, ready, limit, positions)
   }
 
+  proof path_is_an_order(@graph, path, evaluation.state(), limit)
   :found(path.map(turn => turn.node))
 }
 
@@ -112,13 +122,15 @@ fn Fork.new(
 ) -> Fork {
   spec graph = evaluation.graph
   spec done = evaluation.state()
-  proved require lists_ready(graph, done, ready)
+  proved require lists_ready(graph, done, ready) and positions.size == graph.nodes.size
   claim result.ready == old ready and misses_nothing(graph, done, result.untried, limit)
+  claim all_fit(graph, done, result.untried, limit)
 
   proof optimality.finishes_by_some_node(graph, done, limit)
   var untried = ready.filter(node => evaluation.memory_to_run(node) <= limit)
+  prove untried == ready.filter(node => memory.memory_to_run(graph, done, node) <= limit)
   prove every node in 0..done.size {
-    if can_finish_via(graph, done, node, limit) { untried.has(node) }
+    if fits(graph, done, node, limit) { untried.has(node) }
   }
 
   // If a node fits and releases as much as it makes, running it now can only lower what's held
@@ -150,12 +162,17 @@ fn ready_after(evaluation: Evaluation, ready_before: [NodeId], node: NodeId) -> 
 }
 
 // What it costs to look at some nodes and their edges.
-fn work_for(graph: Graph, nodes: [NodeId]) -> Int {
-  nodes.sum(node => 1 + graph.nodes[node].inputs.size + graph.nodes[node].consumers.size)
+fn work_for(graph: Graph, nodes: [NodeId]) -> i128 {
+  proved require every node in nodes { graph.has(node) }
+  claim result >= 0
+
+  nodes.sum(node => i128(1 + graph.nodes[node].inputs.size + graph.nodes[node].consumers.size))
 }
 
 // Returns false if the budget doesn't cover the work.
-fn spend(edit budget: Size, work: Int) -> Bool {
+fn spend(edit budget: Size, work: i128) -> Bool {
+  require work >= 0
+
   budget = Size.of(budget - work) else return false
   true
 }

@@ -23,6 +23,12 @@ spec fn lists_ready(graph: Graph, done: [Bool], nodes: [NodeId]) -> Bool {
   }
 }
 
+spec fn all_fit(graph: Graph, done: [Bool], nodes: [NodeId], limit: Int) -> Bool {
+  require done.size == graph.nodes.size
+
+  every node in nodes { fits(graph, done, node, limit) }
+}
+
 // If there's work left and a way to finish it, one such way starts with one of these nodes.
 spec fn misses_nothing(graph: Graph, done: [Bool], nodes: [NodeId], limit: Int) -> Bool {
   require done.size == graph.nodes.size
@@ -32,8 +38,8 @@ spec fn misses_nothing(graph: Graph, done: [Bool], nodes: [NodeId], limit: Int) 
   }
 }
 
-// The path runs just the nodes that are done. At each turn, the search has ruled out all but the
-// untried nodes and the one that it ran.
+// The path runs just the nodes that are done, within the limit. At each turn, the search has ruled
+// out all but the untried nodes and the one that it ran.
 spec fn leads_to(graph: Graph, path: [Turn], done: [Bool], limit: Int) -> Bool {
   require done.size == graph.nodes.size
   decreases path.size
@@ -43,6 +49,24 @@ spec fn leads_to(graph: Graph, path: [Turn], done: [Bool], limit: Int) -> Bool {
   if not (graph.has(turn.node) and done[turn.node]) { return false }
   before = done.with_item_at(turn.node, false)
   lists_ready(graph, before, turn.fork.ready)
+    and fits(graph, before, turn.node, limit)
+    and all_fit(graph, before, turn.fork.untried, limit)
     and misses_nothing(graph, before, turn.fork.untried + [turn.node], limit)
     and leads_to(graph, path[..path.size - 1], before, limit)
+}
+
+proof fn path_is_an_order(graph: Graph, path: [Turn], done: [Bool], limit: Int) {
+  require done.size == graph.nodes.size and limit >= 0 and leads_to(graph, path, done, limit)
+  decreases path.size
+
+  spec order = path.map(turn => turn.node)
+  claim orders.is_valid_start(graph, order) and done == memory.flags_of(graph, order)
+  claim memory.peak_of(graph, order) <= limit
+
+  if path.last() is some(last) {
+    spec earlier = path[..path.size - 1]
+    path_is_an_order(graph, earlier, done.with_item_at(last.node, false), limit)
+    prove order == earlier.map(turn => turn.node) + [last.node]
+    prove order[..order.size - 1] == earlier.map(turn => turn.node)
+  }
 }
