@@ -60,6 +60,7 @@ pub fn Evaluation.is_needed(self, value: NodeId) -> Bool {
 // Whether running the value's next consumer lets it be released.
 pub fn Evaluation.has_one_use_left(self, value: NodeId) -> Bool {
   proved require @graph.has(value)
+  claim if result { count_left(@graph.nodes[value].consumers, @state()) == 1 }
 
   not @graph.nodes[value].is_requested and @consumers_left[value] == 1
 }

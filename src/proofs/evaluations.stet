@@ -1,7 +1,7 @@
 part of evaluations
 
 // How many of the nodes haven't run.
-spec fn count_left(nodes: [NodeId], done: [Bool]) -> Int {
+pub spec fn count_left(nodes: [NodeId], done: [Bool]) -> Int {
   opaque
 
   claim 0 <= result <= nodes.size
@@ -16,7 +16,7 @@ proof fn count_left_with_flag(nodes: [NodeId], done: [Bool], node: NodeId, flag:
     == count_left(nodes, done) + if not nodes.has(node) { 0 } else if flag { -1 } else { 1 }
 }
 
-proof fn counts_with_flag(graph: Graph, done: [Bool], node: NodeId, flag: Bool) {
+pub proof fn counts_with_flag(graph: Graph, done: [Bool], node: NodeId, flag: Bool) {
   require done.size == graph.nodes.size and graph.has(node) and done[node] != flag
 
   spec after = done.with_item_at(node, flag)
