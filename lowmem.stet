@@ -3,6 +3,8 @@
 
 pub module
 
+must not panic
+
 import ./src/depth_first { depth_first_order }
 import ./src/graphs
 import ./src/greedy { Preference, greedy_order }
@@ -27,18 +29,19 @@ pub const default_budget = 10_000_000
 
 // Finds an order with a low peak. The budget limits the exact search's time and memory, in units of
 // about one node or edge that it looks at. A budget of 0 turns the search off.
-pub fn plan(graph: Graph, budget: Size = default_budget) -> Plan {
+pub fn plan(graph: Graph, budget: Size = default_budget) -> Plan uses nothing {
   claim is_right(graph, result)
   claim keeps_or_beats(graph, result, order_as_added(graph))
   claim if result.is_optimal { budget > 0 and Search.find_order returned :impossible }
   claim searches_once_with(budget)
+  claim terminates
 
   best_plan(graph, schedule_proposal(graph, order_as_added(graph)), budget)
 }
 
 // Like `plan`, but keeps your order unless it finds one with a lower peak.
 pub fn improve(graph: Graph, order: [NodeId], budget: Size = default_budget) -> Plan
-    fails OrderError {
+    fails OrderError uses nothing {
   claim succeeds == is_valid_order(graph, order)
   claim if succeeds { is_right(graph, result) }
   claim if succeeds { keeps_or_beats(graph, result, order) }
@@ -48,6 +51,7 @@ pub fn improve(graph: Graph, order: [NodeId], budget: Size = default_budget) -> 
 
   claim if succeeds and result.is_optimal { budget > 0 and Search.find_order returned :impossible }
   claim if succeeds { searches_once_with(budget) }
+  claim terminates
 
   best_plan(graph, plans.schedule(graph, order), budget)
 }
@@ -58,6 +62,8 @@ pub fn plan_in_order(graph: Graph, order: [NodeId]) -> Plan fails OrderError {
   claim if succeeds {
     is_right(graph, result) and result.order == order and not result.is_optimal
   }
+
+  claim terminates
 
   plans.schedule(graph, order)
 }
@@ -120,6 +126,8 @@ fn search_below(graph: Graph, take best: Plan, budget: Size) -> Plan {
   var search = Search.new(graph, budget)
   loop {
     invariant is_right(graph, best) and improves_on(best, old best) and not best.is_optimal
+    invariant search.graph == graph and best.peak - 1 <= search.limit
+    decreases search.budget
 
     match search.find_order(best.peak - 1, best.order) {
       :found(order) => keep_if_better(edit best, graph, order)
@@ -130,7 +138,7 @@ fn search_below(graph: Graph, take best: Plan, budget: Size) -> Plan {
 }
 
 fn keep_if_better(edit best: Plan, graph: Graph, order: [NodeId]) {
-  proved require is_right(graph, best)
+  proved require is_right(graph, best) and is_valid_order(graph, order)
   claim best == old best
     or (best.peak < old best.peak and is_right(graph, best) and not best.is_optimal)
   claim best == old best or best.order == order
@@ -141,7 +149,8 @@ fn keep_if_better(edit best: Plan, graph: Graph, order: [NodeId]) {
   if candidate.peak < best.peak { best = candidate }
 }
 
-// The package's own orders get the same check as a user's.
 fn schedule_proposal(graph: Graph, order: [NodeId]) -> Plan {
-  plans.schedule(graph, order) catch e { panic("lowmem proposed an invalid order: {e}") }
+  proved require is_valid_order(graph, order)
+
+  plans.schedule(graph, order) catch _ { never }
 }

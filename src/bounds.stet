@@ -10,7 +10,7 @@ import ./orders { is_valid_order }
 
 pub fn lower_bound(graph: Graph) -> Int {
   claim result >= 0 and no_order_below(graph, result)
-  claim never panics
+  claim never panics  // `must not panic` alone doesn't find the proof that the sums fit.
 
   max(hungriest_node(graph), lightest_finish(graph))
 }

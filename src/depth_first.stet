@@ -11,7 +11,6 @@ import ./orders { is_valid_order, is_valid_start }
 // taken in the same way.
 pub fn depth_first_order(graph: Graph) -> List<NodeId> {
   claim is_valid_order(graph, result)
-  claim never panics
   claim terminates
 
   // For each node, an estimate of the peak that it takes to compute it from nothing. Work

@@ -2,8 +2,6 @@
 
 part proofs/evaluations
 
-must not panic
-
 import ./graphs { Graph, NodeId, are_ascending }
 import ./memory
 import ./node_sets { NodeSet }

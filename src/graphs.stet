@@ -1,8 +1,6 @@
 // A computation graph. A node can only read nodes that were added before it, so there's never a
 // cycle, and the order in which they were added is always a valid one.
 
-must not panic
-
 // Nodes are numbered from 0, in the order that they were added. A node's id also names its output.
 pub type NodeId = Int
 

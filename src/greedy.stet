@@ -17,7 +17,6 @@ pub type Preference =
 pub fn greedy_order(graph: Graph, preference: Preference, guide: [NodeId]) -> List<NodeId> {
   proved require is_valid_order(graph, guide)
   claim is_valid_order(graph, result)
-  claim never panics
   claim terminates
 
   var queue = Queue.new(graph, preference, guide), evaluation = Evaluation.new(graph)

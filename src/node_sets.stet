@@ -1,7 +1,5 @@
 // A set of a graph's nodes, at one bit each. Unlike a BitSet, it can be the key of a Set.
 
-must not panic
-
 import ./graphs { NodeId }
 
 pub type NodeSet { words: List<u64> }

@@ -28,7 +28,6 @@ pub fn schedule(graph: Graph, order: [NodeId]) -> Plan fails OrderError {
   claim if succeeds { result.order == order and not result.is_optimal }
   claim if succeeds { replays_as_reported(graph, result) }
   claim if succeeds { loses_nothing(graph, result.steps) }
-  claim never panics
 
   check_order(graph, order)
 

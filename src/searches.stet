@@ -57,7 +57,6 @@ pub fn Search.find_order(edit self, limit: Int, guide: [NodeId]) -> Outcome {
   claim if result is :impossible { no_order_below(@graph, limit + 1) }
   claim result is :out_of_budget or @budget < old @budget
   claim @budget <= old @budget
-  claim never panics
   claim terminates
 
   proof dead_ends_stay_dead(@graph, @dead_ends, @limit, limit)
