@@ -2,9 +2,11 @@
 
 part proofs/evaluations
 
+import cost
 import ./graphs { Graph, NodeId, are_ascending }
 import ./memory
 import ./node_sets { NodeSet }
+import ./work { node_work }
 
 pub type Evaluation {
   pub readonly graph: read Graph,
@@ -30,6 +32,8 @@ pub spec fn Evaluation.state(self) -> [Bool] { @done.flags(@graph.nodes.size) }
 
 pub fn Evaluation.new(graph: Graph) -> Evaluation {
   claim result.graph == graph and result.state() == memory.flags_of(graph, [])
+  claim result.done.word_count() <= graph.nodes.size
+  claim cost.steps() <= 3 * graph.nodes.size + 1
 
   proof memory.size_of_nothing(graph, memory.alive(graph, memory.flags_of(graph, [])))
   Evaluation {
@@ -76,6 +80,7 @@ pub fn Evaluation.memory_to_run(self, node: NodeId) -> Int {
 pub fn Evaluation.growth(self, node: NodeId) -> Int {
   proved require memory.is_ready(@graph, @state(), node)
   claim @held + result == memory.held(@graph, @state().with_item_at(node, true))
+  claim cost.steps() <= @graph.nodes[node].inputs.size
 
   inputs = @graph.nodes[node].inputs
   var change = @size_if_needed(node)
@@ -105,6 +110,8 @@ fn Evaluation.size_if_needed(self, value: NodeId) -> Int {
 pub fn Evaluation.run(edit self, node: NodeId) {
   require @graph.has(node) and @is_ready(node)
   claim @graph == old @graph and @state() == (old self).state().with_item_at(node, true)
+  claim @done.word_count() == (old @done).word_count()
+  claim cost.steps() <= 2 * node_work(@graph, node)
 
   spec before = @state()
   proof counts_with_flag(@graph, before, node, true)
@@ -120,6 +127,8 @@ pub fn Evaluation.run(edit self, node: NodeId) {
 pub fn Evaluation.undo(edit self, node: NodeId) {
   require @graph.has(node) and @done.has(node) and @inputs_left[node] == 0
   claim @graph == old @graph and @state() == (old self).state().with_item_at(node, false)
+  claim @done.word_count() == (old @done).word_count()
+  claim cost.steps() <= 2 * node_work(@graph, node)
 
   inputs = @graph.nodes[node].inputs
   var released = 0

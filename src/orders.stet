@@ -1,5 +1,6 @@
 // What makes an order valid: it has every node once, and each comes after its inputs.
 
+import cost
 import ./graphs { Graph, NodeId }
 
 pub type OrderError =
@@ -65,8 +66,18 @@ pub fn order_as_added(graph: Graph) -> List<NodeId> {
 pub fn positions_in(graph: Graph, order: [NodeId]) -> List<Size> {
   proved require is_valid_order(graph, order)
   claim result.size == graph.nodes.size
+  claim cost.steps() <= 2 * graph.nodes.size
 
+  proof valid_order_size(graph, order)
   var positions = List<Size>.filled(graph.nodes.size, 0)
   for position, node in order { positions[node] = position }
   positions
+}
+
+pub proof fn valid_order_size(graph: Graph, order: [NodeId]) {
+  require is_valid_order(graph, order)
+  claim order.size == graph.nodes.size
+
+  pigeonhole_in_range(order, node => node, 0, graph.nodes.size)
+  pigeonhole(range_list(0, graph.nodes.size), node => node, order)
 }
