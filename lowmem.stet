@@ -5,6 +5,7 @@ pub module
 
 must not panic
 
+import cost
 import ./src/depth_first { depth_first_order }
 import ./src/graphs
 import ./src/greedy { Preference, greedy_order }
@@ -13,7 +14,8 @@ import ./src/optimality { no_order_below }
 import ./src/orders { is_valid_order, order_as_added }
 import ./src/plans
 import ./src/replays { loses_nothing, replays_as_reported }
-import ./src/searches { Search }
+import ./src/searches { Search, steps_per_unit }
+import ./src/work { graph_work, work_of }
 
 pub type Graph = graphs.Graph
 pub type GraphError = graphs.GraphError
@@ -24,6 +26,8 @@ pub type OrderError = orders.OrderError
 pub type Plan = plans.Plan
 pub type Step = plans.Step
 
+claim never uses Search.find_order except [search_below]
+
 // About a tenth of a second of searching.
 pub const default_budget = 10_000_000
 
@@ -33,6 +37,7 @@ pub fn plan(graph: Graph, budget: Size = default_budget) -> Plan uses nothing {
   claim is_right(graph, result)
   claim keeps_or_beats(graph, result, order_as_added(graph))
   claim if result.is_optimal { budget > 0 and Search.find_order returned :impossible }
+  claim result.is_optimal or Search.find_order returned :out_of_budget
   claim searches_once_with(budget)
   claim terminates
 
@@ -50,6 +55,10 @@ pub fn improve(graph: Graph, order: [NodeId], budget: Size = default_budget) -> 
   }
 
   claim if succeeds and result.is_optimal { budget > 0 and Search.find_order returned :impossible }
+  claim if succeeds {
+    result.is_optimal or Search.find_order returned :out_of_budget
+  }
+
   claim if succeeds { searches_once_with(budget) }
   claim terminates
 
@@ -75,9 +84,13 @@ spec fn is_right(graph: Graph, candidate: Plan) -> Bool {
     and if candidate.is_optimal { no_order_below(graph, candidate.peak) }
 }
 
-// There's one search, and it starts with exactly this budget.
+// There's one search, and it starts with exactly this budget. `search_below` claims what that
+// costs.
 spec fn searches_once_with(budget: Int) -> Bool {
-  Search.new.calls.size == 1 and every Search.new(_, given) returned _ { given == budget }
+  search_below.calls.size == 1
+    and (every search_below(budget: given) returned _ { given == budget })
+    and Search.new.calls.size == 1
+    and every Search.new(budget: given) returned _ { given == budget }
 }
 
 // The plan only departs from the order for a lower peak, so the order wins a tie.
@@ -123,10 +136,16 @@ fn search_below(graph: Graph, take best: Plan, budget: Size) -> Plan {
   claim is_right(graph, result) and improves_on(result, old best)
   claim if result.is_optimal { budget > 0 and Search.find_order returned :impossible }
 
+  // Apart from one look at the graph for its lower bound, the budget pays for everything here.
+  claim cost.steps() <= (steps_per_unit + 50) * budget + 20 * graph_work(graph)
+
   var search = Search.new(graph, budget)
   loop {
     invariant is_right(graph, best) and improves_on(best, old best) and not best.is_optimal
     invariant search.graph == graph and best.peak - 1 <= search.limit
+    invariant search.budget <= budget
+    invariant cost.steps()
+      <= (steps_per_unit + 50) * (budget - search.budget) + 4 * graph_work(graph)
     decreases search.budget
 
     match search.find_order(best.peak - 1, best.order) {
@@ -143,6 +162,7 @@ fn keep_if_better(edit best: Plan, graph: Graph, order: [NodeId]) {
     or (best.peak < old best.peak and is_right(graph, best) and not best.is_optimal)
   claim best == old best or best.order == order
   claim best.peak <= peak_of(graph, order)
+  claim cost.steps() <= 40 * (1 + graph.nodes.size + work_of(graph, order))
 
   if order == best.order { return }
   candidate = schedule_proposal(graph, order)

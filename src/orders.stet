@@ -2,6 +2,7 @@
 
 import cost
 import ./graphs { Graph, NodeId }
+import ./work { work_of }
 
 pub type OrderError =
   | unknown_node(NodeId)
@@ -37,11 +38,14 @@ pub spec fn is_valid_start(graph: Graph, order: [NodeId]) -> Bool {
 // Fails with the first mistake in the order, if it has one.
 pub fn check_order(graph: Graph, order: [NodeId]) fails OrderError {
   claim succeeds == is_valid_order(graph, order)
+  claim if succeeds { cost.steps() <= 2 * graph.nodes.size + work_of(graph, order) }
 
   var done = List.filled(graph.nodes.size, false)
   for at, node in order {
     invariant done.size == graph.nodes.size
       and every id in 0..done.size { done[id] == order[..at].has(id) }
+    invariant is_valid_start(graph, order[..at])
+    invariant cost.steps() <= graph.nodes.size + work_of(graph, order[..at])
 
     if not graph.has(node) { fail :unknown_node(node) }
     if done[node] { fail :repeated(node) }

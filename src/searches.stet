@@ -11,7 +11,7 @@ import ./memory
 import ./node_sets { NodeSet }
 import ./optimality { can_finish, can_finish_via, fits, no_order_below }
 import ./orders { is_valid_order, order_as_added, positions_in }
-import ./work { input_count, node_work, work_of }
+import ./work { graph_work, input_count, node_work, work_of }
 
 // The most loop passes, or copies of 16 bytes, that one unit of the budget pays for. Nearly all of
 // it is the prover's allowance for sorting one item of the longest possible list.
@@ -40,6 +40,7 @@ data Turn { fork: Fork, node: NodeId }
 
 pub fn Search.new(graph: Graph, budget: Size) -> Search {
   claim result.graph == graph and result.budget == budget and result.limit == Int.max_value()
+  claim cost.steps() <= 4 * graph_work(graph)
 
   Search {
     graph,
@@ -63,6 +64,10 @@ pub fn Search.find_order(edit self, limit: Int, guide: [NodeId]) -> Outcome {
   claim if result is :impossible { no_order_below(@graph, limit + 1) }
   claim result is :out_of_budget or @budget < old @budget
   claim @budget <= old @budget
+  claim if result is :found(order) {
+    1 + @graph.nodes.size + work_of(@graph, order) <= old @budget - @budget
+  }
+
   claim if result is :out_of_budget { spend returned false }
 
   // The budget pays for all the work, apart from listing the ready nodes that it can't afford.
@@ -93,6 +98,7 @@ pub fn Search.find_order(edit self, limit: Int, guide: [NodeId]) -> Outcome {
     invariant evaluation.done.word_count() == words
     invariant cost.steps() + 10 * (1 + words + path_work(@graph, path, words))
       <= steps_per_unit * (old @budget - @budget)
+    invariant 1 + @graph.nodes.size + path_work(@graph, path, words) <= old @budget - @budget
     decreases (@budget, path.size)
 
     spec done = evaluation.state()
@@ -134,7 +140,7 @@ pub fn Search.find_order(edit self, limit: Int, guide: [NodeId]) -> Outcome {
     prove cost.steps() <= start + 30 * work + 320 * ready_work
   }
 
-  proof path_is_an_order(@graph, path, evaluation.state(), limit)
+  proof path_is_an_order(@graph, path, evaluation.state(), limit, words)
   :found(path.map(turn => turn.node))
 }
 

@@ -22,3 +22,10 @@ pub spec fn input_count(graph: Graph, nodes: [NodeId]) -> Int {
 
   nodes.sum(node => Int(graph.nodes[node].inputs.size))
 }
+
+// What it takes to look at the whole graph once.
+pub spec fn graph_work(graph: Graph) -> Int {
+  claim result > graph.nodes.size
+
+  1 + graph.nodes.sum(node => 1 + node.inputs.size + node.consumers.size)
+}

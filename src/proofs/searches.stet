@@ -64,17 +64,21 @@ spec fn leads_to(graph: Graph, path: [Turn], done: [Bool], limit: Int) -> Bool {
     and leads_to(graph, path[..path.size - 1], before, limit)
 }
 
-proof fn path_is_an_order(graph: Graph, path: [Turn], done: [Bool], limit: Int) {
-  require done.size == graph.nodes.size and limit >= 0 and leads_to(graph, path, done, limit)
+proof fn path_is_an_order(graph: Graph, path: [Turn], done: [Bool], limit: Int, words: Int) {
+  require done.size == graph.nodes.size
+    and limit >= 0
+    and words >= 0
+    and leads_to(graph, path, done, limit)
   decreases path.size
 
   spec order = path.map(turn => turn.node)
   claim orders.is_valid_start(graph, order) and done == memory.flags_of(graph, order)
   claim memory.peak_of(graph, order) <= limit
+    and work_of(graph, order) <= path_work(graph, path, words)
 
   if path.last() is some(last) {
     spec earlier = path[..path.size - 1]
-    path_is_an_order(graph, earlier, done.with_item_at(last.node, false), limit)
+    path_is_an_order(graph, earlier, done.with_item_at(last.node, false), limit, words)
     prove order == earlier.map(turn => turn.node) + [last.node]
     prove order[..order.size - 1] == earlier.map(turn => turn.node)
   }
