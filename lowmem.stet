@@ -11,7 +11,7 @@ import ./src/graphs
 import ./src/greedy { Preference, greedy_order }
 import ./src/memory { peak_of }
 import ./src/optimality { no_order_below }
-import ./src/orders { is_valid_order, order_as_added }
+import ./src/orders { is_first_mistake, is_valid_order, order_as_added }
 import ./src/plans
 import ./src/replays { loses_nothing, replays_as_reported }
 import ./src/searches { Search, steps_per_unit }
@@ -48,6 +48,7 @@ pub fn plan(graph: Graph, budget: Size = default_budget) -> Plan uses nothing {
 pub fn improve(graph: Graph, order: [NodeId], budget: Size = default_budget) -> Plan
     fails OrderError uses nothing {
   claim succeeds == is_valid_order(graph, order)
+  claim if fails error { is_first_mistake(graph, order, error) }
   claim if succeeds { is_right(graph, result) }
   claim if succeeds { keeps_or_beats(graph, result, order) }
   claim if succeeds and result.order != order {
@@ -68,6 +69,7 @@ pub fn improve(graph: Graph, order: [NodeId], budget: Size = default_budget) -> 
 // Plans the releases for an order of your own, and leaves the order as it is.
 pub fn plan_in_order(graph: Graph, order: [NodeId]) -> Plan fails OrderError {
   claim succeeds == is_valid_order(graph, order)
+  claim if fails error { is_first_mistake(graph, order, error) }
   claim if succeeds {
     is_right(graph, result) and result.order == order and not result.is_optimal
   }

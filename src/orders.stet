@@ -35,9 +35,32 @@ pub spec fn is_valid_start(graph: Graph, order: [NodeId]) -> Bool {
   }
 }
 
-// Fails with the first mistake in the order, if it has one.
+// The error is true of the order, which is valid up to that point.
+pub spec fn is_first_mistake(graph: Graph, order: [NodeId], error: OrderError) -> Bool {
+  if error is :missing(id) {
+    is_valid_start(graph, order) and graph.has(id) and not order.has(id)
+  } else {
+    any at, node in order {
+      is_valid_start(graph, order[..at]) and is_mistake(graph, order[..at], node, error)
+    }
+  }
+}
+
+spec fn is_mistake(graph: Graph, earlier: [NodeId], node: NodeId, error: OrderError) -> Bool {
+  match error {
+    :unknown_node(id) => id == node and not graph.has(node)
+    :repeated(id) => id == node and earlier.has(node)
+    :too_early(early) => early.node == node
+      and graph.has(node)
+      and graph.nodes[node].inputs.has(early.input)
+      and not earlier.has(early.input)
+    :missing(_) => false
+  }
+}
+
 pub fn check_order(graph: Graph, order: [NodeId]) fails OrderError {
   claim succeeds == is_valid_order(graph, order)
+  claim if fails error { is_first_mistake(graph, order, error) }
   claim if succeeds { cost.steps() <= 2 * graph.nodes.size + work_of(graph, order) }
 
   var done = List.filled(graph.nodes.size, false)

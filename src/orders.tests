@@ -14,6 +14,8 @@ expect check_order(fork(), [0, 1, 2, 1]) fails :repeated(1)
 expect check_order(fork(), [2, 0, 1]) fails :too_early(EarlyNode { node: 2, input: 0 })
 expect check_order(fork(), [0, 2]) fails :missing(1)
 expect check_order(fork(), []) fails :missing(0)
+expect check_order(fork(), [0, 0, 3]) fails :repeated(0)
+expect check_order(fork(), [1, 1]) fails :too_early(EarlyNode { node: 1, input: 0 })
 
 expect "{OrderError.too_early(EarlyNode { node: 2, input: 0 })}"
   == "the order runs node 2 before its input 0"

@@ -4,7 +4,7 @@ import cost
 import ./evaluations { Evaluation }
 import ./graphs { Graph, NodeId }
 import ./memory
-import ./orders { OrderError, check_order, is_valid_order }
+import ./orders { OrderError, check_order, is_first_mistake, is_valid_order }
 import ./replays { Replay, after_run, lists, loses_nothing, replay, replays_as_reported }
 import ./work { node_work, work_of }
 
@@ -27,6 +27,7 @@ pub data Plan {
 // Plans the releases for an order, and leaves the order as it is.
 pub fn schedule(graph: Graph, order: [NodeId]) -> Plan fails OrderError {
   claim succeeds == is_valid_order(graph, order)
+  claim if fails error { is_first_mistake(graph, order, error) }
   claim if succeeds { result.order == order and not result.is_optimal }
   claim if succeeds { replays_as_reported(graph, result) }
   claim if succeeds { loses_nothing(graph, result.steps) }
