@@ -1,7 +1,8 @@
 // Plans graphs that are deep enough to overflow a recursion, or wide enough to show up quadratic
-// work, and one that the search can only leave by running out of budget.
+// work, and two that the search can only leave by running out of budget.
 
-import lowmem { Graph }
+import lowmem { Graph, default_budget }
+import tasks
 
 const node_count = 300_000
 
@@ -36,8 +37,28 @@ fn tree() -> Graph {
   graph
 }
 
+// The most memory that we've seen a budget buy. Each requested node is ready at every point, and
+// the search keeps it in two lists for one unit.
+fn crowd() -> Graph {
+  var graph = Graph.new()
+  first = graph.add(100_000)
+  var last = first
+  for _ in 0..3 { last = graph.add(100_000, [last]) }
+  _ = graph.add(1, [first, last])
+  for _ in 0..17_000 { graph.request(graph.add(1)) }
+  graph
+}
+
+fn check_memory(shape: Str, graph: Graph) {
+  limits = tasks.Limits { memory: 36 * default_budget }
+  plan = tasks.isolated(limits, () => lowmem.plan(graph))
+  Console.print("{shape}: peak {plan.peak}, optimal {plan.is_optimal}")
+  if plan.peak != 300_000 or plan.is_optimal { fail WrongPlan { shape } }
+}
+
 fn main() {
   check("chain", chain(), peak: 2, is_optimal: true)
   check("fan", fan(), peak: 3 * node_count / 2 + 1, is_optimal: true)
   check("tree", tree(), peak: 18, is_optimal: false)
+  check_memory("crowd", crowd())
 }
