@@ -143,6 +143,7 @@ fn search_below(graph: Graph, take best: Plan, budget: Size) -> Plan {
 
   var search = Search.new(graph, budget)
   loop {
+    // The best peak only falls, so the search is never asked to raise its limit.
     invariant is_right(graph, best) and improves_on(best, old best) and not best.is_optimal
     invariant search.graph == graph and best.peak - 1 <= search.limit
     invariant search.budget <= budget

@@ -17,7 +17,7 @@ pub fn depth_first_order(graph: Graph) -> List<NodeId> {
   // that its inputs share is counted for each of them, so the graph's total size doesn't bound it.
   var needs = List<i128>(), sorted_inputs = List<List<NodeId>>(), sinks = List<NodeId>()
   for id, node in graph.nodes {
-    invariant needs.size == id and are_bounded(needs)
+    invariant needs.size == id and are_bounded(needs)  // That's why an i128 is enough.
     invariant sorted_inputs.size == id and lists_inputs(graph, sorted_inputs)
     invariant lists_sinks(graph, sinks, id)
 
@@ -46,7 +46,6 @@ fn postorder(graph: Graph, inputs: [List<NodeId>], sinks: [NodeId]) -> List<Node
   var stack = List<NodeId>()
   for at, sink in sinks {
     invariant has_walked(graph, inputs, order, is_done, passed) and stack.is_empty()
-    invariant every earlier in sinks[..at] { is_done[earlier] }
 
     if is_done[sink] { continue }
     stack.push(sink)
@@ -90,7 +89,6 @@ fn estimated_need(graph: Graph, id: NodeId, inputs: [NodeId], needs: [i128]) -> 
   var held: i128 = 0, need: i128 = 0
   for at, input in inputs {
     invariant held == inputs[..at].sum(earlier => Int(graph.nodes[earlier].output_size))
-    invariant 0 <= held <= graph.total_size and 0 <= need <= most_needed(id)
 
     need = max(need, held + needs[input])
     held += graph.nodes[input].output_size

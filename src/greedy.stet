@@ -147,7 +147,6 @@ fn Queue.credit_last_consumer(
 
   node = evaluation.graph.nodes[value]
   for at, consumer in node.consumers {
-    invariant @is_sound(graph, done, with_value) and @holds_all_of(old self)
     invariant every later in node.consumers[at..] { @growths[later] == (old @growths)[later] }
 
     if not evaluation.done.has(consumer) and @growths[consumer] is some(growth) {
@@ -182,7 +181,6 @@ fn Queue.next(edit self, evaluation: Evaluation) -> NodeId? {
   }
 
   while @entries.pop(is_before) is some(entry) {
-    invariant (old self).holds_all_of(self)
     invariant every id: Int {
       if (old self).holds(id) { evaluation.done.has(id) or @holds(id) }
     }

@@ -67,7 +67,6 @@ pub fn check_order(graph: Graph, order: [NodeId]) fails OrderError {
   for at, node in order {
     invariant done.size == graph.nodes.size
       and every id in 0..done.size { done[id] == order[..at].has(id) }
-    invariant is_valid_start(graph, order[..at])
     invariant cost.steps() <= graph.nodes.size + work_of(graph, order[..at])
 
     if not graph.has(node) { fail :unknown_node(node) }

@@ -160,7 +160,6 @@ fn Fork.new(
   proof optimality.finishes_by_some_node(graph, done, limit)
   var untried = List<NodeId>()
   for at, node in ready {
-    invariant untried.size <= at and all_fit(graph, done, untried, limit)
     invariant every other in ready[..at] {
       if fits(graph, done, other, limit) { untried.has(other) }
     }

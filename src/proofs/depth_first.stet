@@ -63,6 +63,5 @@ proof fn sinks_come_last(graph: Graph, order: [NodeId], node: NodeId) {
 
   if graph.nodes[node].consumers.first() is some(consumer) {
     sinks_come_last(graph, order, consumer)
-    prove graph.nodes[consumer].inputs.has(node)
   }
 }

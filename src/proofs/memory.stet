@@ -77,16 +77,11 @@ pub proof fn held_after_run(graph: Graph, done: [Bool], node: NodeId) {
 pub proof fn size_fits(graph: Graph, flags: [Bool]) {
   require flags.size == graph.nodes.size
   claim size_of(graph, flags) + graph.nodes.sum(node => Int(node.scratch_size)) <= graph.total_size
-
-  prove size_of(graph, flags) <= graph.nodes.sum(node => Int(node.output_size))
 }
 
 pub proof fn run_fits(graph: Graph, done: [Bool], node: NodeId) {
   require done.size == graph.nodes.size and graph.has(node) and not done[node]
   claim memory_to_run(graph, done, node) <= graph.total_size
-
-  size_with_flag(graph, alive(graph, done), node, true)
-  size_fits(graph, alive(graph, done).with_item_at(node, true))
 }
 
 pub proof fn inputs_fit(graph: Graph, node: NodeId) {
