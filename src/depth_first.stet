@@ -21,15 +21,30 @@ pub fn depth_first_order(graph: Graph) -> List<NodeId> {
     invariant sorted_inputs.size == id and lists_inputs(graph, sorted_inputs)
     invariant lists_sinks(graph, sinks, id)
 
-    proof memory.inputs_fit(graph, id)
-    inputs = node.inputs.sorted_by(input => graph.nodes[input].output_size - needs[input])
+    inputs = neediest_first(graph, id, needs)
     needs.push(estimated_need(graph, id, inputs, needs))
     sorted_inputs.push(inputs)
     if node.consumers.is_empty() { sinks.push(id) }
   }
 
-  sinks.sort_by(sink => left_behind(graph, sink) - needs[sink])
+  sort_sinks(edit sinks, graph, needs)
   postorder(graph, sorted_inputs, sinks)
+}
+
+fn neediest_first(graph: Graph, id: NodeId, needs: [i128]) -> List<NodeId> {
+  proved require graph.has(id) and needs.size == id and are_bounded(needs)
+  claim lists_inputs_of(graph, id, result) and fit_beside(graph, id, result)
+
+  proof memory.inputs_fit(graph, id)
+  graph.nodes[id].inputs.sorted_by(input => graph.nodes[input].output_size - needs[input])
+}
+
+fn sort_sinks(edit sinks: List<NodeId>, graph: Graph, needs: [i128]) {
+  proved require needs.size == graph.nodes.size and are_bounded(needs)
+  proved require lists_sinks(graph, sinks, graph.nodes.size)
+  claim lists_sinks(graph, sinks, graph.nodes.size)
+
+  sinks.sort_by(sink => left_behind(graph, sink) - needs[sink])
 }
 
 // Takes the sinks in turn, and puts each node right after the last of its inputs. It keeps its own
@@ -79,11 +94,7 @@ fn postorder(graph: Graph, inputs: [List<NodeId>], sinks: [NodeId]) -> List<Node
 
 fn estimated_need(graph: Graph, id: NodeId, inputs: [NodeId], needs: [i128]) -> i128 {
   proved require graph.has(id) and needs.size == id and are_bounded(needs)
-  proved require every input in inputs { 0 <= input < id }
-  proved require inputs.sum(input => Int(graph.nodes[input].output_size))
-      + graph.nodes[id].output_size
-      + graph.nodes[id].scratch_size
-    <= graph.total_size
+  proved require lists_inputs_of(graph, id, inputs) and fit_beside(graph, id, inputs)
   claim 0 <= result <= most_needed(id)
 
   var held: i128 = 0, need: i128 = 0

@@ -7,14 +7,28 @@ spec fn are_bounded(needs: [i128]) -> Bool {
   every id, need in needs { 0 <= need <= most_needed(id) }
 }
 
+spec fn lists_inputs_of(graph: Graph, id: NodeId, listed: [NodeId]) -> Bool {
+  require graph.has(id)
+
+  (every input in listed { 0 <= input < id })
+    and every input in graph.nodes[id].inputs { listed.has(input) }
+}
+
+// With the node's output and scratch space, they take no more than the whole graph.
+spec fn fit_beside(graph: Graph, id: NodeId, inputs: [NodeId]) -> Bool {
+  require graph.has(id) and lists_inputs_of(graph, id, inputs)
+
+  inputs.sum(input => Int(graph.nodes[input].output_size))
+      + graph.nodes[id].output_size
+      + graph.nodes[id].scratch_size
+    <= graph.total_size
+}
+
 // For each of the first nodes, its inputs in some order.
 spec fn lists_inputs(graph: Graph, inputs: [List<NodeId>]) -> Bool {
   require inputs.size <= graph.nodes.size
 
-  every id, listed in inputs {
-    (every input in listed { 0 <= input < id })
-      and every input in graph.nodes[id].inputs { listed.has(input) }
-  }
+  every id, listed in inputs { lists_inputs_of(graph, id, listed) }
 }
 
 // Of the first `count` nodes, those that nothing reads.
