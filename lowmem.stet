@@ -67,7 +67,7 @@ pub fn improve(graph: Graph, order: [NodeId], budget: Size = default_budget) -> 
 }
 
 // Plans the releases for an order of your own, and leaves the order as it is.
-pub fn plan_in_order(graph: Graph, order: [NodeId]) -> Plan fails OrderError {
+pub fn plan_in_order(graph: Graph, order: [NodeId]) -> Plan fails OrderError uses nothing {
   claim succeeds == is_valid_order(graph, order)
   claim if fails error { is_first_mistake(graph, order, error) }
   claim if succeeds {
