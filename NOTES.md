@@ -5,6 +5,7 @@
 - **Can a node write its output over an input?** The spec says that an output lives until its last consumer *finishes*, so it can't. A running node's inputs, output and scratch space all count at once.
 - **What if the user's order isn't valid?** It's refused, with the first mistake in it. Ignoring it would silently drop the promise to do no worse.
 - **When is a search complete?** When it has ruled out every lower peak. It may do that in its first move, as when one node and its inputs already need the whole peak, so a large graph can be called optimal too. "Small" is left to the budget, with no limit on the number of nodes.
+- **What does the budget limit?** The exact search's work, in nodes and edges. It isn't a number of bytes, though memory grows in step with it. The quick orders, and one pass over the graph for a lower bound, run whatever the budget is.
 
 ## Rules that must always hold
 1. Every node runs exactly once, and only after all of its inputs.
@@ -16,7 +17,7 @@
 7. The search stays within the budget that I gave it.
 
 ## Other rules
-- When orders tie, the supplied one is kept, or else the order in which the nodes were added.
+- When orders tie, the supplied one is kept. If there's none, or it's beaten, a tie goes to the order in which the nodes were added.
 - The same graph, order and budget always give the same plan. The budget counts work, and not time.
 - With a budget of 0 there is no search, so nothing is called optimal, not even the plan for an empty graph.
 - A node that lists an input twice, as in `x * x`, holds it once, and it's released once.

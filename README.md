@@ -48,18 +48,23 @@ While a node runs, the memory in use is its output, its scratch space, and every
 
 It tries your order, the order in which the nodes were added and a depth-first order, and two greedy orders that are guided by each of those. Then an exact search looks for a lower peak, until it has ruled one out or used up its budget. If the budget runs out, you get the best order so far, and `is_optimal` is false.
 
-The budget counts the nodes and edges that the search looks at. The default of 10 million takes about 0.1 s and 10 MB, and both grow in step with it. That usually settles a graph of 30 nodes, and a much larger one if it's narrow or one node sets its peak. The other orders aren't counted, and take up to about 0.7 s for 100,000 nodes and 7 s for a million. bench/main.stet measures the times.
+The budget counts the nodes and edges that the search looks at. The default of 10 million takes about 0.1 s and 10 to 30 MB, or up to about 320 MB if thousands of nodes are ready at once. Time and memory both grow in step with it. The default usually settles a graph of 30 nodes, and a much larger one if it's narrow or one node sets its peak. The other orders aren't counted, and take up to about 0.7 s for 100,000 nodes and 7 s for a million. bench/main.stet measures the times.
 
 ## What's proved
 
-These hold for every plan that's returned, for any graph and budget. The claims are in lowmem.stet, and their terms are defined in src/replays.stet, src/memory.stet, src/orders.stet and src/optimality.stet.
+These hold for any graph, order and budget. The claims are in lowmem.stet, and their terms are defined in src/replays.stet, src/memory.stet, src/orders.stet, src/optimality.stet and src/work.stet.
 
+- Every node runs once, and after its inputs. Each order that the package tries is valid: the depth-first one, the greedy ones and those that the search finds.
 - No value is released before its last use, and a requested output is never released. Every other value is released once, and none is still held at a run that comes after its last use.
 - Replaying the steps gives exactly the reported peak, its step, and the values that are alive then.
-- `improve` returns your order, or one with a lower peak. It and `plan_in_order` refuse an order exactly when it isn't valid.
+- `plan` returns the order in which the nodes were added, or one with a lower peak. `improve` returns your order, or one with a lower peak, and that one is in turn the order as added or beats it.
+- `improve` and `plan_in_order` refuse an order exactly when it isn't valid, and the error names its first mistake.
 - A plan is only called optimal after a completed search, and then no valid order has a lower peak.
-- The graph holds the sizes, inputs and requests that you gave it.
+- `plan` and `improve` search once, with exactly your budget, and only give up when what's left of it can't pay for the next move.
+- The budget pays for the search's work. The search takes at most 450 steps for each unit of the budget, and 20 for each node and each end of an edge, plus 20. A step is about one pass of a loop, or 16 bytes that are copied.
+- No call panics, and `plan`, `improve` and `plan_in_order` always end. They can't read the clock or anything else outside their arguments.
+- The graph holds the sizes, inputs and requests that you gave it, and a call that's refused leaves it as it was.
 
-**Checked on every call:** every node runs once, and after its inputs. The check is proved, but the package's own orders are only tested to pass it. One that didn't would cause a panic.
+**Where the proofs stop.** They don't cover running out of memory. They rely on the claims of Stet's standard library, such as its sorts'. Steps are counted by Stet's model, in which a lookup in a set costs the size of its key. The 450 is a worst case that's mostly an allowance for sorting, so it shows that the work grows in step with the budget, and isn't an estimate of the time. No limit is proved on the work of the depth-first and greedy orders.
 
-**Only tested:** that no call panics or runs forever, that the search finishes on small graphs, how good the greedy and depth-first orders are, and which mistake an error names. The budget's hold on the search's memory is tested too, and its time is only measured. The tests compare plans with a slow model that tries every choice, on random graphs of up to 12 nodes, and a script plans graphs of up to 300,000.
+**Only tested:** that the search's memory stays within about 32 bytes for each unit of the budget, that it isn't charged too much to finish on small graphs, how good the greedy and depth-first orders are, and which error `add` and `request` give. Times are only measured. The tests compare plans with a slow model that tries every choice, on random graphs of up to 12 nodes, and a script plans graphs of up to 300,000.
