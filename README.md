@@ -52,7 +52,7 @@ The budget counts the nodes and edges that the search looks at. The default of 1
 
 ## What's proved
 
-These hold for any graph, order and budget. The claims are in lowmem.stet, and their terms are defined in src/replays.stet, src/memory.stet, src/orders.stet, src/optimality.stet and src/work.stet.
+These hold for any graph, order and budget. The claims are in lowmem.stet, and their terms are defined in src/replays.stet, src/memory.stet, src/orders.stet and src/optimality.stet.
 
 - Every node runs once, and after its inputs. Each order that the package tries is valid: the depth-first one, the greedy ones and those that the search finds.
 - No value is released before its last use, and a requested output is never released. Every other value is released once, and none is still held at a run that comes after its last use.
@@ -61,10 +61,9 @@ These hold for any graph, order and budget. The claims are in lowmem.stet, and t
 - `improve` and `plan_in_order` refuse an order exactly when it isn't valid, and the error names its first mistake.
 - A plan is only called optimal after a completed search, and then no valid order has a lower peak.
 - `plan` and `improve` search once, with exactly your budget, and only give up when what's left of it can't pay for the next move.
-- The budget pays for the search's work. The search takes at most 450 steps for each unit of the budget, and 20 for each node and each end of an edge, plus 20. A step is about one pass of a loop, or 16 bytes that are copied.
 - No call panics, and `plan`, `improve` and `plan_in_order` always end. They can't read the clock or anything else outside their arguments.
 - The graph holds the sizes, inputs and requests that you gave it, and a call that's refused leaves it as it was.
 
-**Where the proofs stop.** They don't cover running out of memory. They rely on the claims of Stet's standard library, such as its sorts'. Steps are counted by Stet's model, in which a lookup in a set costs the size of its key. The 450 is a worst case that's mostly an allowance for sorting, so it shows that the work grows in step with the budget, and isn't an estimate of the time. No limit is proved on the work of the depth-first and greedy orders.
+**Where the proofs stop.** They don't cover running out of memory. They rely on the claims of Stet's standard library, such as its sorts'.
 
 **Only tested:** that the search's memory stays within about 32 bytes for each unit of the budget, that it isn't charged too much to finish on small graphs, how good the greedy and depth-first orders are, and which error `add` and `request` give. Times are only measured. The tests compare plans with a slow model that tries every choice, on random graphs of up to 12 nodes, and a script plans graphs of up to 300,000.

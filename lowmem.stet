@@ -5,7 +5,6 @@ pub module
 
 must not panic
 
-import cost
 import ./src/depth_first { depth_first_order }
 import ./src/graphs
 import ./src/greedy { Preference, greedy_order }
@@ -14,8 +13,7 @@ import ./src/optimality { no_order_below }
 import ./src/orders { is_first_mistake, is_valid_order, order_as_added }
 import ./src/plans
 import ./src/replays { loses_nothing, replays_as_reported }
-import ./src/searches { Search, steps_per_unit }
-import ./src/work { graph_work, work_of }
+import ./src/searches { Search }
 
 pub type Graph = graphs.Graph
 pub type GraphError = graphs.GraphError
@@ -86,8 +84,7 @@ spec fn is_right(graph: Graph, candidate: Plan) -> Bool {
     and if candidate.is_optimal { no_order_below(graph, candidate.peak) }
 }
 
-// There's one search, and it starts with exactly this budget. `search_below` claims what that
-// costs.
+// There's one search, and it starts with exactly this budget.
 spec fn searches_once_with(budget: Int) -> Bool {
   search_below.calls.size == 1
     and (every search_below(budget: given) returned _ { given == budget })
@@ -138,17 +135,11 @@ fn search_below(graph: Graph, take best: Plan, budget: Size) -> Plan {
   claim is_right(graph, result) and improves_on(result, old best)
   claim if result.is_optimal { budget > 0 and Search.find_order returned :impossible }
 
-  // Apart from one look at the graph for its lower bound, the budget pays for everything here.
-  claim cost.steps() <= (steps_per_unit + 50) * budget + 20 * graph_work(graph)
-
   var search = Search.new(graph, budget)
   loop {
     // The best peak only falls, so the search is never asked to raise its limit.
     invariant is_right(graph, best) and improves_on(best, old best) and not best.is_optimal
     invariant search.graph == graph and best.peak - 1 <= search.limit
-    invariant search.budget <= budget
-    invariant cost.steps()
-      <= (steps_per_unit + 50) * (budget - search.budget) + 4 * graph_work(graph)
     decreases search.budget
 
     match search.find_order(best.peak - 1, best.order) {
@@ -165,7 +156,6 @@ fn keep_if_better(edit best: Plan, graph: Graph, order: [NodeId]) {
     or (best.peak < old best.peak and is_right(graph, best) and not best.is_optimal)
   claim best == old best or best.order == order
   claim best.peak <= peak_of(graph, order)
-  claim cost.steps() <= 40 * (1 + graph.nodes.size + work_of(graph, order))
 
   if order == best.order { return }
   candidate = schedule_proposal(graph, order)

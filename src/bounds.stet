@@ -3,17 +3,14 @@
 
 part proofs/bounds
 
-import cost
 import ./graphs { Graph, Node, NodeId }
 import ./memory { alive, flags_of, peak_of }
 import ./optimality { no_order_below, peak_covers_each_run }
 import ./orders { is_valid_order }
-import ./work { graph_work }
 
 pub fn lower_bound(graph: Graph) -> Int {
   claim result >= 0 and no_order_below(graph, result)
   claim never panics  // `must not panic` alone doesn't find the proof that the sums fit.
-  claim cost.steps() <= 3 * graph_work(graph)
 
   max(hungriest_node(graph), lightest_finish(graph))
 }
@@ -21,13 +18,9 @@ pub fn lower_bound(graph: Graph) -> Int {
 // Every node runs at some point, with all its inputs alive.
 fn hungriest_node(graph: Graph) -> Int {
   claim result >= 0 and no_order_below(graph, result)
-  claim cost.steps() <= graph_work(graph)
 
   var most = 0
   for id, node in graph.nodes {
-    invariant cost.steps()
-      <= graph.nodes[..id].sum(other => 1 + other.inputs.size + other.consumers.size)
-
     proof every_order_runs(graph, id)
     proof memory.inputs_fit(graph, id)
     prove 0 <= node.inputs.sum(input => Int(graph.nodes[input].output_size)) <= graph.total_size
@@ -41,7 +34,6 @@ fn hungriest_node(graph: Graph) -> Int {
 // The last node to run is one that nothing reads, and every requested output is alive beside it.
 fn lightest_finish(graph: Graph) -> Int {
   claim no_order_below(graph, result)
-  claim cost.steps() <= 2 * graph_work(graph)
 
   prove 0 <= requested_size(graph) <= graph.total_size
   requested = graph.nodes.sum(node => node.output_size - unrequested_size(node))
@@ -54,9 +46,6 @@ fn lightest_finish(graph: Graph) -> Int {
     }
 
     invariant id > 0 or least is none
-    invariant cost.steps()
-      <= graph.nodes.size
-        + graph.nodes[..id].sum(other => 1 + other.inputs.size + other.consumers.size)
 
     if not node.consumers.is_empty() { continue }
     proof last_run_fits(graph, id)

@@ -2,11 +2,9 @@
 
 part proofs/evaluations
 
-import cost
 import ./graphs { Graph, NodeId, are_ascending }
 import ./memory
 import ./node_sets { NodeSet }
-import ./work { node_work }
 
 pub type Evaluation {
   pub readonly graph: read Graph,
@@ -32,8 +30,6 @@ pub spec fn Evaluation.state(self) -> [Bool] { @done.flags(@graph.nodes.size) }
 
 pub fn Evaluation.new(graph: Graph) -> Evaluation {
   claim result.graph == graph and result.state() == memory.flags_of(graph, [])
-  claim result.done.word_count() <= graph.nodes.size
-  claim cost.steps() <= 3 * graph.nodes.size + 1
 
   proof memory.size_of_nothing(graph, memory.alive(graph, memory.flags_of(graph, [])))
   Evaluation {
@@ -80,7 +76,6 @@ pub fn Evaluation.memory_to_run(self, node: NodeId) -> Int {
 pub fn Evaluation.growth(self, node: NodeId) -> Int {
   proved require memory.is_ready(@graph, @state(), node)
   claim @held + result == memory.held(@graph, @state().with_item_at(node, true))
-  claim cost.steps() <= @graph.nodes[node].inputs.size
 
   inputs = @graph.nodes[node].inputs
   var change = @size_if_needed(node)
@@ -89,6 +84,7 @@ pub fn Evaluation.growth(self, node: NodeId) -> Int {
   for at, input in inputs {
     invariant change == made - memory.unneeded_size(@graph, after, inputs[..at])
 
+    proof memory.unneeded_inputs_fit(@graph, after, node, at + 1)
     prove @has_one_use_left(input) == not memory.is_needed(@graph, after, input) by {
       count_left_with_flag(@graph.nodes[input].consumers, @state(), node, true)
     }
@@ -109,8 +105,6 @@ fn Evaluation.size_if_needed(self, value: NodeId) -> Int {
 pub fn Evaluation.run(edit self, node: NodeId) {
   require @graph.has(node) and @is_ready(node)
   claim @graph == old @graph and @state() == (old self).state().with_item_at(node, true)
-  claim @done.word_count() == (old @done).word_count()
-  claim cost.steps() <= 2 * node_work(@graph, node)
 
   spec before = @state()
   proof counts_with_flag(@graph, before, node, true)
@@ -126,8 +120,6 @@ pub fn Evaluation.run(edit self, node: NodeId) {
 pub fn Evaluation.undo(edit self, node: NodeId) {
   require @graph.has(node) and @done.has(node) and @inputs_left[node] == 0
   claim @graph == old @graph and @state() == (old self).state().with_item_at(node, false)
-  claim @done.word_count() == (old @done).word_count()
-  claim cost.steps() <= 2 * node_work(@graph, node)
 
   inputs = @graph.nodes[node].inputs
   var released = 0

@@ -1,8 +1,6 @@
 // What makes an order valid: it has every node once, and each comes after its inputs.
 
-import cost
 import ./graphs { Graph, NodeId }
-import ./work { work_of }
 
 pub type OrderError =
   | unknown_node(NodeId)
@@ -61,13 +59,11 @@ spec fn is_mistake(graph: Graph, earlier: [NodeId], node: NodeId, error: OrderEr
 pub fn check_order(graph: Graph, order: [NodeId]) fails OrderError {
   claim succeeds == is_valid_order(graph, order)
   claim if fails error { is_first_mistake(graph, order, error) }
-  claim if succeeds { cost.steps() <= 2 * graph.nodes.size + work_of(graph, order) }
 
   var done = List.filled(graph.nodes.size, false)
   for at, node in order {
     invariant done.size == graph.nodes.size
       and every id in 0..done.size { done[id] == order[..at].has(id) }
-    invariant cost.steps() <= graph.nodes.size + work_of(graph, order[..at])
 
     if not graph.has(node) { fail :unknown_node(node) }
     if done[node] { fail :repeated(node) }
@@ -92,18 +88,8 @@ pub fn order_as_added(graph: Graph) -> List<NodeId> {
 pub fn positions_in(graph: Graph, order: [NodeId]) -> List<Size> {
   proved require is_valid_order(graph, order)
   claim result.size == graph.nodes.size
-  claim cost.steps() <= 2 * graph.nodes.size
 
-  proof valid_order_size(graph, order)
   var positions = List<Size>.filled(graph.nodes.size, 0)
   for position, node in order { positions[node] = position }
   positions
-}
-
-pub proof fn valid_order_size(graph: Graph, order: [NodeId]) {
-  require is_valid_order(graph, order)
-  claim order.size == graph.nodes.size
-
-  pigeonhole_in_range(order, node => node, 0, graph.nodes.size)
-  pigeonhole(range_list(0, graph.nodes.size), node => node, order)
 }

@@ -1,12 +1,10 @@
 // Turns an order into the steps that carry it out.
 
-import cost
 import ./evaluations { Evaluation }
 import ./graphs { Graph, NodeId }
 import ./memory
 import ./orders { OrderError, check_order, is_first_mistake, is_valid_order }
 import ./replays { Replay, after_run, lists, loses_nothing, replay, replays_as_reported }
-import ./work { node_work, work_of }
 
 pub type Step = run(NodeId) | release(NodeId)
 
@@ -31,9 +29,6 @@ pub fn schedule(graph: Graph, order: [NodeId]) -> Plan fails OrderError {
   claim if succeeds { result.order == order and not result.is_optimal }
   claim if succeeds { replays_as_reported(graph, result) }
   claim if succeeds { loses_nothing(graph, result.steps) }
-  claim if succeeds {
-    cost.steps() <= 30 * (1 + graph.nodes.size + work_of(graph, order))
-  }
 
   check_order(graph, order)
 
@@ -51,11 +46,7 @@ pub fn schedule(graph: Graph, order: [NodeId]) -> Plan fails OrderError {
     invariant so_far.peak == peak
       and so_far.peak_step == (if peak_step is some(step) { Int(step) } else { -1 })
     invariant peak == memory.peak_of(graph, order[..at]) and (peak_step is not none or peak == 0)
-    invariant steps.size <= 2 * work_of(graph, order[..at])
-    invariant cost.steps()
-      <= 1 + 5 * graph.nodes.size + work_of(graph, order) + 15 * work_of(graph, order[..at])
 
-    prove work_of(graph, order[..at + 1]) == work_of(graph, order[..at]) + node_work(graph, node)
     prove memory.is_ready(graph, so_far.done, node)
     prove so_far.done.with_item_at(node, true) == memory.flags_of(graph, order[..at + 1])
     proof memory.size_with_flag(graph, so_far.alive, node, true)
@@ -90,13 +81,10 @@ fn add_releases(edit steps: List<Step>, evaluation: Evaluation, node: NodeId) {
   proved require replay(graph, steps).alive[node]
     and every input in graph.nodes[node].inputs { replay(graph, steps).alive[input] }
   claim only_released(graph, before, replay(graph, steps), graph.nodes[node].inputs + [node])
-  claim steps.size <= old steps.size + node_work(graph, node)
-  claim cost.steps() <= 6 * node_work(graph, node)
 
   inputs = evaluation.graph.nodes[node].inputs
   for at, input in inputs {
     invariant only_released(graph, before, replay(graph, steps), inputs[..at])
-    invariant steps.size <= old steps.size + at and cost.steps() <= 6 * at
 
     if not evaluation.is_needed(input) { steps.push(:release(input)) }
   }
@@ -119,7 +107,6 @@ spec fn only_released(graph: Graph, before: Replay, after: Replay, values: [Node
 fn alive_after(graph: Graph, steps: [Step]) -> List<NodeId> {
   proved require every step in steps { graph.has(replays.node_of(step)) }
   claim lists(result, replay(graph, steps).alive)
-  claim cost.steps() <= 5 * graph.nodes.size + steps.size
 
   var is_alive = List.filled(graph.nodes.size, false)
   for at, step in steps {

@@ -18,18 +18,9 @@ proof fn dead_ends_stay_dead(graph: Graph, sets: Set<NodeSet>, limit: Int, lower
 spec fn lists_ready(graph: Graph, done: [Bool], nodes: [NodeId]) -> Bool {
   require done.size == graph.nodes.size
 
-  nodes.all_distinct(node => node)
-    and (every node in nodes { memory.is_ready(graph, done, node) })
-    and every node in 0..done.size {
-      if memory.is_ready(graph, done, node) { nodes.has(node) }
-    }
-}
-
-proof fn few_are_ready(graph: Graph, done: [Bool], nodes: [NodeId]) {
-  require done.size == graph.nodes.size and lists_ready(graph, done, nodes)
-  claim nodes.size <= graph.nodes.size
-
-  pigeonhole_in_range(nodes, node => node, 0, graph.nodes.size)
+  (every node in nodes { memory.is_ready(graph, done, node) }) and every node in 0..done.size {
+    if memory.is_ready(graph, done, node) { nodes.has(node) }
+  }
 }
 
 spec fn all_fit(graph: Graph, done: [Bool], nodes: [NodeId], limit: Int) -> Bool {
@@ -64,32 +55,18 @@ spec fn leads_to(graph: Graph, path: [Turn], done: [Bool], limit: Int) -> Bool {
     and leads_to(graph, path[..path.size - 1], before, limit)
 }
 
-proof fn path_is_an_order(graph: Graph, path: [Turn], done: [Bool], limit: Int, words: Int) {
-  require done.size == graph.nodes.size
-    and limit >= 0
-    and words >= 0
-    and leads_to(graph, path, done, limit)
+proof fn path_is_an_order(graph: Graph, path: [Turn], done: [Bool], limit: Int) {
+  require done.size == graph.nodes.size and limit >= 0 and leads_to(graph, path, done, limit)
   decreases path.size
 
   spec order = path.map(turn => turn.node)
   claim orders.is_valid_start(graph, order) and done == memory.flags_of(graph, order)
   claim memory.peak_of(graph, order) <= limit
-    and work_of(graph, order) <= path_work(graph, path, words)
 
   if path.last() is some(last) {
     spec earlier = path[..path.size - 1]
-    path_is_an_order(graph, earlier, done.with_item_at(last.node, false), limit, words)
+    path_is_an_order(graph, earlier, done.with_item_at(last.node, false), limit)
     prove order == earlier.map(turn => turn.node) + [last.node]
+    prove order[..order.size - 1] == earlier.map(turn => turn.node)
   }
-}
-
-// What was paid for the path's turns: for each, its node and a set of finished nodes. That also
-// covers noting the set as a dead end, and undoing the turn.
-spec fn path_work(graph: Graph, path: [Turn], words: Int) -> Int {
-  require words >= 0
-  claim result >= path.size
-
-  turn = path.last() else return 0
-  work = if graph.has(turn.node) { node_work(graph, turn.node) } else { 1 }
-  path_work(graph, path[..path.size - 1], words) + words + work
 }
