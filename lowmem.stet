@@ -36,7 +36,7 @@ pub fn plan(graph: Graph, budget: Size = default_budget) -> Plan uses nothing {
   claim keeps_or_beats(graph, result, order_as_added(graph))
   claim if result.is_optimal { budget > 0 and Search.find_order returned :impossible }
   claim result.is_optimal or Search.find_order returned :out_of_budget
-  claim searches_once_with(budget)
+  claim if succeeds { searches_once_with(budget) }
   claim terminates
 
   best_plan(graph, schedule_proposal(graph, order_as_added(graph)), budget)
@@ -84,10 +84,11 @@ spec fn is_right(graph: Graph, candidate: Plan) -> Bool {
     and if candidate.is_optimal { no_order_below(graph, candidate.peak) }
 }
 
-// There's one search, and it starts with exactly this budget.
+// There's one search. It starts with exactly this budget, and pays for each fork out of that.
 spec fn searches_once_with(budget: Int) -> Bool {
   search_below.calls.size == 1
     and (every search_below(budget: given) returned _ { given == budget })
+    and searches.Fork.new.calls.size <= budget
     and Search.new.calls.size == 1
     and every Search.new(budget: given) returned _ { given == budget }
 }
@@ -104,6 +105,8 @@ fn best_plan(graph: Graph, take best: Plan, budget: Size) -> Plan {
   claim is_right(graph, result) and improves_on(result, old best)
   claim result.order == old best.order or keeps_or_beats(graph, result, order_as_added(graph))
   claim if result.is_optimal { budget > 0 and Search.find_order returned :impossible }
+  claim result.is_optimal or Search.find_order returned :out_of_budget
+  claim if succeeds { searches_once_with(budget) }
 
   // People tend to write related work together, so their orders make good guides too.
   var guides: List<List<NodeId>> = [best.order]
@@ -134,12 +137,15 @@ fn search_below(graph: Graph, take best: Plan, budget: Size) -> Plan {
   proved require is_right(graph, best) and not best.is_optimal
   claim is_right(graph, result) and improves_on(result, old best)
   claim if result.is_optimal { budget > 0 and Search.find_order returned :impossible }
+  claim result.is_optimal or Search.find_order returned :out_of_budget
+  claim if succeeds { searches.Fork.new.calls.size <= budget }
 
   var search = Search.new(graph, budget)
   loop {
     // The best peak only falls, so the search is never asked to raise its limit.
     invariant is_right(graph, best) and improves_on(best, old best) and not best.is_optimal
     invariant search.graph == graph and best.peak - 1 <= search.limit
+    invariant searches.Fork.new.calls.size <= budget - search.budget
     decreases search.budget
 
     match search.find_order(best.peak - 1, best.order) {

@@ -30,6 +30,7 @@ pub spec fn Evaluation.state(self) -> [Bool] { @done.flags(@graph.nodes.size) }
 
 pub fn Evaluation.new(graph: Graph) -> Evaluation {
   claim result.graph == graph and result.state() == memory.flags_of(graph, [])
+  claim result.done.word_count() == graph.nodes.size.ceil_div(64)
 
   proof memory.size_of_nothing(graph, memory.alive(graph, memory.flags_of(graph, [])))
   Evaluation {
@@ -105,6 +106,7 @@ fn Evaluation.size_if_needed(self, value: NodeId) -> Int {
 pub fn Evaluation.run(edit self, node: NodeId) {
   require @graph.has(node) and @is_ready(node)
   claim @graph == old @graph and @state() == (old self).state().with_item_at(node, true)
+  claim @done.word_count() == (old @done).word_count()
 
   spec before = @state()
   proof counts_with_flag(@graph, before, node, true)
@@ -120,6 +122,7 @@ pub fn Evaluation.run(edit self, node: NodeId) {
 pub fn Evaluation.undo(edit self, node: NodeId) {
   require @graph.has(node) and @done.has(node) and @inputs_left[node] == 0
   claim @graph == old @graph and @state() == (old self).state().with_item_at(node, false)
+  claim @done.word_count() == (old @done).word_count()
 
   inputs = @graph.nodes[node].inputs
   var released = 0

@@ -5,7 +5,7 @@ import ./graphs { NodeId }
 pub type NodeSet { words: List<u64> }
 
 pub fn NodeSet.new(node_count: Size) -> NodeSet {
-  claim result.has_room_for(node_count)
+  claim result.has_room_for(node_count) and result.word_count() == node_count.ceil_div(64)
   claim every node in 0..node_count { not result.has(node) }
 
   NodeSet { words: List.filled(node_count.ceil_div(64), 0) }

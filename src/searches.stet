@@ -58,6 +58,23 @@ pub fn Search.find_order(edit self, limit: Int, guide: [NodeId]) -> Outcome {
   claim result is :out_of_budget or @budget < old @budget
   claim @budget <= old @budget
   claim if result is :out_of_budget { spend returned false }
+
+  // No node is run, and no fork is made, until it has been paid for.
+  claim before Evaluation.run(evaluation, node) {
+    last spend(work: paid) returned true
+      and evaluation.graph.has(node)
+      and paid >= evaluation.done.word_count() + node_work(evaluation.graph, node)
+  }
+
+  claim before Fork.new(evaluation, ready) {
+    last spend(work: paid) returned true and paid >= fork_work(evaluation.graph, ready)
+  }
+
+  claim Evaluation.run.calls.size + Fork.new.calls.size <= old @budget - @budget
+
+  // The words of each new dead end are paid for, apart from the one for the empty path.
+  spec words = (old @graph).nodes.size.ceil_div(64)
+  claim (@dead_ends.size - old @dead_ends.size - 1) * words <= old @budget - @budget
   claim terminates
 
   proof dead_ends_stay_dead(@graph, @dead_ends, @limit, limit)
@@ -78,9 +95,19 @@ pub fn Search.find_order(edit self, limit: Int, guide: [NodeId]) -> Outcome {
     invariant lists_ready(@graph, evaluation.state(), fork.ready)
     invariant all_fit(@graph, evaluation.state(), fork.untried, limit)
     invariant misses_nothing(@graph, evaluation.state(), fork.untried, limit)
+    invariant evaluation.done.word_count() == words
+    invariant Evaluation.run.calls.size + Fork.new.calls.size <= old @budget - @budget
+
+    // The budget has paid for all that's kept: a set for each new dead end, one that each turn may
+    // yet become, and the lists at each fork.
+    invariant (@dead_ends.size - old @dead_ends.size + path.size) * words
+        + path.sum(turn => turn.fork.length())
+        + fork.length()
+      <= old @budget - @budget
     decreases (@budget, path.size)
 
     spec done = evaluation.state()
+    prove path.sum(turn => turn.fork.length()) >= 0 and path.size * words >= 0
     node = fork.untried.pop() else {
       prove not can_finish(@graph, done, limit)
       proof if path.is_empty() { optimality.dead_start_rules_out_orders(@graph, limit) }
@@ -121,7 +148,7 @@ fn Fork.new(
   spec done = evaluation.state()
   proved require lists_ready(graph, done, ready) and positions.size == graph.nodes.size
   claim result.ready == old ready and misses_nothing(graph, done, result.untried, limit)
-  claim all_fit(graph, done, result.untried, limit)
+  claim all_fit(graph, done, result.untried, limit) and result.length() == result.ready.size
 
   proof optimality.finishes_by_some_node(graph, done, limit)
   var untried = List<NodeId>()
@@ -149,7 +176,7 @@ fn Fork.new(
 // The nodes that are ready at the start.
 fn sources_of(graph: Graph) -> List<NodeId> {
   claim lists_ready(graph, memory.flags_of(graph, []), result)
-  claim result.size <= graph.nodes.size
+  claim fork_work(graph, result) == result.size <= graph.nodes.size
 
   order_as_added(graph).filter(node => graph.nodes[node].inputs.is_empty())
 }
@@ -171,10 +198,22 @@ fn ready_after(evaluation: Evaluation, ready_before: [NodeId], node: NodeId) -> 
   ready
 }
 
+// What it takes to run a node: a look at it, and at each of its edges.
+spec fn node_work(graph: Graph, node: NodeId) -> Int {
+  require graph.has(node)
+
+  1 + graph.nodes[node].inputs.size + graph.nodes[node].consumers.size
+}
+
+// What it takes to make a fork: a look at each ready node, and at its inputs.
+spec fn fork_work(graph: Graph, ready: [NodeId]) -> Int {
+  ready.sum(node => if graph.has(node) { 1 + graph.nodes[node].inputs.size } else { 1 })
+}
+
 // What it costs to look at some nodes and their edges.
 fn work_for(graph: Graph, nodes: [NodeId]) -> i128 {
   proved require every node in nodes { graph.has(node) }
-  claim result >= 0
+  claim result >= fork_work(graph, nodes) >= nodes.size
 
   nodes.sum(node => i128(1 + graph.nodes[node].inputs.size + graph.nodes[node].consumers.size))
 }

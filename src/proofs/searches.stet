@@ -70,3 +70,6 @@ proof fn path_is_an_order(graph: Graph, path: [Turn], done: [Bool], limit: Int) 
     prove order[..order.size - 1] == earlier.map(turn => turn.node)
   }
 }
+
+// The size of the longer of its two lists.
+spec fn Fork.length(self) -> Int { max(@ready.size, @untried.size) }
