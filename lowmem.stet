@@ -143,8 +143,8 @@ fn search_below(graph: Graph, take best: Plan, budget: Size) -> Plan {
   var search = Search.new(graph, budget)
   loop {
     // The best peak only falls, so the search is never asked to raise its limit.
-    invariant is_right(graph, best) and improves_on(best, old best) and not best.is_optimal
     invariant search.graph == graph and best.peak - 1 <= search.limit
+    invariant is_right(graph, best) and improves_on(best, old best) and not best.is_optimal
     invariant searches.Fork.new.calls.size <= budget - search.budget
     decreases search.budget
 

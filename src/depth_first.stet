@@ -19,7 +19,6 @@ pub fn depth_first_order(graph: Graph) -> List<NodeId> {
   for id, node in graph.nodes {
     invariant needs.size == id and are_bounded(needs)  // That's why an i128 is enough.
     invariant sorted_inputs.size == id and lists_inputs(graph, sorted_inputs)
-    invariant lists_sinks(graph, sinks, id)
 
     inputs = neediest_first(graph, id, needs)
     needs.push(estimated_need(graph, id, inputs, needs))

@@ -85,7 +85,6 @@ pub fn Evaluation.growth(self, node: NodeId) -> Int {
   for at, input in inputs {
     invariant change == made - memory.unneeded_size(@graph, after, inputs[..at])
 
-    proof memory.unneeded_inputs_fit(@graph, after, node, at + 1)
     prove @has_one_use_left(input) == not memory.is_needed(@graph, after, input) by {
       count_left_with_flag(@graph.nodes[input].consumers, @state(), node, true)
     }

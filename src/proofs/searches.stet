@@ -67,7 +67,6 @@ proof fn path_is_an_order(graph: Graph, path: [Turn], done: [Bool], limit: Int) 
     spec earlier = path[..path.size - 1]
     path_is_an_order(graph, earlier, done.with_item_at(last.node, false), limit)
     prove order == earlier.map(turn => turn.node) + [last.node]
-    prove order[..order.size - 1] == earlier.map(turn => turn.node)
   }
 }
 
