@@ -61,7 +61,7 @@ These hold for any graph, order and budget. The claims are in lowmem.stet, and t
 - `improve` and `plan_in_order` refuse an order exactly when it isn't valid, and the error names its first mistake.
 - A plan is only called optimal after a completed search, and then no valid order has a lower peak.
 - `plan` and `improve` search once, with exactly your budget, and only give up when what's left of it can't pay for the next move.
-- The search pays before it works. Trying a node costs at least a unit for the node, each of its edges and each word of the set of finished nodes. Listing the nodes that are then ready costs at least a unit for each of them and each of their inputs. What it keeps is paid for too: the words of its dead ends, and the lists along its path.
+- The search pays for each move before it makes it. Trying a node costs at least a unit for the node, each of its edges and each word of the set of finished nodes. Choosing among the nodes that are then ready costs at least a unit for each of them and each of their inputs. What it keeps is paid for too: the words of its dead ends, and the lists along its path.
 - No call panics, and `plan`, `improve` and `plan_in_order` always end. They can't read the clock or anything else outside their arguments.
 - The graph holds the sizes, inputs and requests that you gave it, and a call that's refused leaves it as it was.
 
