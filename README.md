@@ -52,7 +52,7 @@ The budget counts the nodes and edges that the search looks at. The default of 1
 
 ## What's proved
 
-These hold for any graph, order and budget. The claims are in lowmem.stet, and their terms are defined in src/replays.stet, src/memory.stet, src/orders.stet and src/optimality.stet.
+These hold for any graph, order and budget. The claims are in lowmem.stet, src/searches.stet and src/graphs.stet, and their terms are defined in src/replays.stet, src/memory.stet, src/orders.stet and src/optimality.stet.
 
 - Every node runs once, and after its inputs. Each order that the package tries is valid: the depth-first one, the greedy ones and those that the search finds.
 - No value is released before its last use, and a requested output is never released. Every other value is released once, and none is still held at a run that comes after its last use.
