@@ -95,7 +95,7 @@ spec fn searches_once_with(budget: Int) -> Bool {
 
 // The plan only departs from the order for a lower peak, so the order wins a tie.
 spec fn keeps_or_beats(graph: Graph, candidate: Plan, order: [NodeId]) -> Bool {
-  require every node in order { graph.has(node) }
+  require every node in order { graph.is_node(node) }
 
   candidate.order == order or candidate.peak < peak_of(graph, order)
 }

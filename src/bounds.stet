@@ -10,7 +10,6 @@ import ./orders { is_valid_order }
 
 pub fn lower_bound(graph: Graph) -> Int {
   claim result >= 0 and no_order_below(graph, result)
-  claim never panics  // `must not panic` alone doesn't find the proof that the sums fit.
 
   max(hungriest_node(graph), lightest_finish(graph))
 }
@@ -35,8 +34,9 @@ fn hungriest_node(graph: Graph) -> Int {
 fn lightest_finish(graph: Graph) -> Int {
   claim no_order_below(graph, result)
 
+  // With an i128, only the whole sum has to be proved to fit.
   prove 0 <= requested_size(graph) <= graph.total_size
-  requested = graph.nodes.sum(node => node.output_size - unrequested_size(node))
+  requested = Int(graph.nodes.sum(node => i128(node.output_size - unrequested_size(node))))
   var least: Int? = none
   for id, node in graph.nodes {
     invariant every sink in 0..id {

@@ -31,7 +31,7 @@ pub fn depth_first_order(graph: Graph) -> List<NodeId> {
 }
 
 fn neediest_first(graph: Graph, id: NodeId, needs: [i128]) -> List<NodeId> {
-  proved require graph.has(id) and needs.size == id and are_bounded(needs)
+  proved require graph.is_node(id) and needs.size == id and are_bounded(needs)
   claim lists_inputs_of(graph, id, result) and fit_beside(graph, id, result)
 
   proof memory.inputs_fit(graph, id)
@@ -92,7 +92,7 @@ fn postorder(graph: Graph, inputs: [List<NodeId>], sinks: [NodeId]) -> List<Node
 }
 
 fn estimated_need(graph: Graph, id: NodeId, inputs: [NodeId], needs: [i128]) -> i128 {
-  proved require graph.has(id) and needs.size == id and are_bounded(needs)
+  proved require graph.is_node(id) and needs.size == id and are_bounded(needs)
   proved require lists_inputs_of(graph, id, inputs) and fit_beside(graph, id, inputs)
   claim 0 <= result <= most_needed(id)
 

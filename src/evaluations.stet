@@ -50,7 +50,7 @@ pub fn Evaluation.is_ready(self, node: NodeId) -> Bool {
 }
 
 pub fn Evaluation.is_needed(self, value: NodeId) -> Bool {
-  proved require @graph.has(value)
+  proved require @graph.is_node(value)
   claim result == memory.is_needed(@graph, @state(), value)
 
   @graph.nodes[value].is_requested or @consumers_left[value] > 0
@@ -58,7 +58,7 @@ pub fn Evaluation.is_needed(self, value: NodeId) -> Bool {
 
 // Whether running the value's next consumer lets it be released.
 pub fn Evaluation.has_one_use_left(self, value: NodeId) -> Bool {
-  proved require @graph.has(value)
+  proved require @graph.is_node(value)
   claim if result { count_left(@graph.nodes[value].consumers, @state()) == 1 }
 
   not @graph.nodes[value].is_requested and @consumers_left[value] == 1
@@ -97,7 +97,7 @@ pub fn Evaluation.growth(self, node: NodeId) -> Int {
 }
 
 fn Evaluation.size_if_needed(self, value: NodeId) -> Int {
-  proved require @graph.has(value)
+  proved require @graph.is_node(value)
 
   if @is_needed(value) { @graph.nodes[value].output_size } else { 0 }
 }
@@ -147,7 +147,7 @@ pub fn Evaluation.undo(edit self, node: NodeId) {
 
 fn add_to_counts(edit counts: [Int], nodes: [NodeId], change: Int) {
   proved require are_ascending(nodes, 0, counts.size)
-  proved require -1 <= change <= 1 and every count in counts { 0 <= count < Int.max_value() }
+  proved require -1 <= change <= 1 and every count in counts { 0 <= count <= 1 << 56 }
   claim every id in 0..counts.size {
     counts[id] == (old counts)[id] + if nodes.has(id) { change } else { 0 }
   }

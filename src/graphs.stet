@@ -41,7 +41,14 @@ pub fn Graph.new() -> Graph {
   Graph { nodes: [], total_size: 0 }
 }
 
-pub fn Graph.has(self, id: NodeId) -> Bool { 0 <= id < @nodes.size }
+pub fn Graph.has(self, id: NodeId) -> Bool {
+  claim result == @is_node(id)
+
+  0 <= id < @nodes.size
+}
+
+// The same for proofs, whose numbers may be too large to pass to `has`.
+pub spec fn Graph.is_node(self, id: NodeId) -> Bool { 0 <= id < @nodes.size }
 
 // Adds a node that reads the outputs of `inputs`. Its scratch space is only held while it runs.
 // Sizes can be in any unit, as long as the whole graph uses the same one.

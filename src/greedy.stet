@@ -84,7 +84,7 @@ fn Queue.new(graph: Graph, preference: Preference, guide: [NodeId]) -> Queue {
 fn Queue.update_after(edit self, evaluation: Evaluation, node: NodeId) {
   spec graph = evaluation.graph
   spec done = evaluation.state()
-  proved require graph.has(node) and done[node]
+  proved require graph.is_node(node) and done[node]
 
   spec before = done.with_item_at(node, false)
   proved require @is_sound(graph, before, most_released(graph, before))
@@ -122,7 +122,7 @@ fn Queue.update_after(edit self, evaluation: Evaluation, node: NodeId) {
 fn Queue.offer(edit self, evaluation: Evaluation, node: NodeId) {
   spec graph = evaluation.graph
   spec done = evaluation.state()
-  proved require graph.has(node) and @is_sound(graph, done, most_released(graph, done))
+  proved require graph.is_node(node) and @is_sound(graph, done, most_released(graph, done))
   claim @is_sound(graph, done, most_released(graph, done)) and @holds_all_of(old self)
   claim if is_ready(graph, done, node) { @holds(node) }
 
@@ -139,7 +139,7 @@ fn Queue.credit_last_consumer(
 ) {
   spec graph = evaluation.graph
   spec done = evaluation.state()
-  proved require graph.has(value) and @is_sound(graph, done, released)
+  proved require graph.is_node(value) and @is_sound(graph, done, released)
 
   spec with_value = released + graph.nodes[value].output_size
   proved require with_value <= graph.total_size

@@ -8,12 +8,12 @@ import ./graphs { Graph, NodeId, are_ascending }
 pub spec fn is_ready(graph: Graph, done: [Bool], node: NodeId) -> Bool {
   require done.size == graph.nodes.size
 
-  graph.has(node) and not done[node] and every input in graph.nodes[node].inputs { done[input] }
+  graph.is_node(node) and not done[node] and every input in graph.nodes[node].inputs { done[input] }
 }
 
 // A value is needed until its last consumer has run, or for good if it was requested.
 pub spec fn is_needed(graph: Graph, done: [Bool], value: NodeId) -> Bool {
-  require done.size == graph.nodes.size and graph.has(value)
+  require done.size == graph.nodes.size and graph.is_node(value)
 
   graph.nodes[value].is_requested
     or any consumer in graph.nodes[value].consumers { not done[consumer] }
@@ -50,7 +50,7 @@ pub spec fn held(graph: Graph, done: [Bool]) -> Int {
 }
 
 pub spec fn memory_to_run(graph: Graph, done: [Bool], node: NodeId) -> Int {
-  require done.size == graph.nodes.size and graph.has(node)
+  require done.size == graph.nodes.size and graph.is_node(node)
 
   held(graph, done) + graph.nodes[node].output_size + graph.nodes[node].scratch_size
 }
@@ -67,7 +67,7 @@ pub spec fn flags_of(graph: Graph, nodes: [NodeId]) -> [Bool] {
 
 // The peak of an order, if each value is released as soon as it can be.
 pub spec fn peak_of(graph: Graph, order: [NodeId]) -> Int {
-  require every node in order { graph.has(node) }
+  require every node in order { graph.is_node(node) }
   claim result >= 0
 
   last = order.last() else return 0

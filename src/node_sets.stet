@@ -12,6 +12,8 @@ pub fn NodeSet.new(node_count: Size) -> NodeSet {
 }
 
 pub fn NodeSet.has(self, node: NodeId) -> Bool {
+  claim result == @holds(node)
+
   node >= 0 and @words.get(node / 64) is some(word) and word & bit(node) != 0
 }
 
@@ -43,13 +45,17 @@ fn bit(node: NodeId) -> u64 {
   u64(1) << (node % 64)
 }
 
-pub spec fn NodeSet.has_room_for(self, node_count: Int) -> Bool { node_count <= 64 * @word_count() }
+spec fn NodeSet.holds(self, node: NodeId) -> Bool {
+  0 <= node < 64 * @words.size and @words[node / 64] & (u64(1) << (node % 64)) != 0
+}
+
+pub spec fn NodeSet.has_room_for(self, node_count: Int) -> Bool { node_count <= 64 * @words.size }
 
 // For each node, whether it's in the set.
 pub spec fn NodeSet.flags(self, node_count: Int) -> [Bool] {
   require 0 <= node_count and @has_room_for(node_count)
   claim result.size == node_count
-  claim every node in 0..node_count { result[node] == @has(node) }
+  claim every node in 0..node_count { result[node] == @holds(node) }
 
-  range_list(0, node_count).map(node => @has(node))
+  range_list(0, node_count).map(node => @holds(node))
 }

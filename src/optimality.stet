@@ -56,7 +56,7 @@ pub proof fn more_room_does_no_harm(graph: Graph, done: [Bool], limit: Int, high
 }
 
 pub proof fn peak_covers_each_run(graph: Graph, order: [NodeId], at: Int) {
-  require (every node in order { graph.has(node) }) and 0 <= at < order.size
+  require (every node in order { graph.is_node(node) }) and 0 <= at < order.size
   decreases order.size
   claim memory_to_run(graph, flags_of(graph, order[..at]), order[at]) <= peak_of(graph, order)
 

@@ -27,7 +27,7 @@ pub spec fn is_valid_order(graph: Graph, order: [NodeId]) -> Bool {
 
 pub spec fn is_valid_start(graph: Graph, order: [NodeId]) -> Bool {
   every at, node in order {
-    graph.has(node)
+    graph.is_node(node)
       and not order[..at].has(node)
       and every input in graph.nodes[node].inputs { order[..at].has(input) }
   }
@@ -36,7 +36,7 @@ pub spec fn is_valid_start(graph: Graph, order: [NodeId]) -> Bool {
 // The error is true of the order, which is valid up to that point.
 pub spec fn is_first_mistake(graph: Graph, order: [NodeId], error: OrderError) -> Bool {
   if error is :missing(id) {
-    is_valid_start(graph, order) and graph.has(id) and not order.has(id)
+    is_valid_start(graph, order) and graph.is_node(id) and not order.has(id)
   } else {
     any at, node in order {
       is_valid_start(graph, order[..at]) and is_mistake(graph, order[..at], node, error)
@@ -46,10 +46,10 @@ pub spec fn is_first_mistake(graph: Graph, order: [NodeId], error: OrderError) -
 
 spec fn is_mistake(graph: Graph, earlier: [NodeId], node: NodeId, error: OrderError) -> Bool {
   match error {
-    :unknown_node(id) => id == node and not graph.has(node)
+    :unknown_node(id) => id == node and not graph.is_node(node)
     :repeated(id) => id == node and earlier.has(node)
     :too_early(early) => early.node == node
-      and graph.has(node)
+      and graph.is_node(node)
       and graph.nodes[node].inputs.has(early.input)
       and not earlier.has(early.input)
     :missing(_) => false

@@ -77,7 +77,7 @@ pub fn schedule(graph: Graph, order: [NodeId]) -> Plan fails OrderError {
 fn add_releases(edit steps: List<Step>, evaluation: Evaluation, node: NodeId) {
   spec graph = evaluation.graph
   spec before = replay(graph, old steps)
-  proved require graph.has(node) and replay(graph, steps).done == evaluation.state()
+  proved require graph.is_node(node) and replay(graph, steps).done == evaluation.state()
   proved require replay(graph, steps).alive[node]
     and every input in graph.nodes[node].inputs { replay(graph, steps).alive[input] }
   claim only_released(graph, before, replay(graph, steps), graph.nodes[node].inputs + [node])
@@ -105,7 +105,7 @@ spec fn only_released(graph: Graph, before: Replay, after: Replay, values: [Node
 }
 
 fn alive_after(graph: Graph, steps: [Step]) -> List<NodeId> {
-  proved require every step in steps { graph.has(replays.node_of(step)) }
+  proved require every step in steps { graph.is_node(replays.node_of(step)) }
   claim lists(result, replay(graph, steps).alive)
 
   var is_alive = List.filled(graph.nodes.size, false)

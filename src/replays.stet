@@ -29,11 +29,13 @@ pub spec fn replays_as_reported(graph: Graph, plan: Plan) -> Bool {
 pub spec fn loses_nothing(graph: Graph, steps: [Step]) -> Bool {
   every at, step in steps {
     if step is :release(value) {
-      graph.has(value) and not graph.nodes[value].is_requested and every later in at..steps.size {
-        if steps[later] is :run(node) {
-          graph.has(node) and not graph.nodes[node].inputs.has(value)
+      graph.is_node(value)
+        and not graph.nodes[value].is_requested
+        and every later in at..steps.size {
+          if steps[later] is :run(node) {
+            graph.is_node(node) and not graph.nodes[node].inputs.has(value)
+          }
         }
-      }
     }
   }
 }
@@ -70,8 +72,8 @@ pub spec fn replay(graph: Graph, steps: [Step]) -> Replay {
 
   before = replay(graph, steps[..steps.size - 1])
   match step {
-    :run(node) if graph.has(node) => after_run(graph, before, node, steps.size - 1)
-    :release(value) if graph.has(value) => after_release(graph, before, value)
+    :run(node) if graph.is_node(node) => after_run(graph, before, node, steps.size - 1)
+    :release(value) if graph.is_node(value) => after_release(graph, before, value)
     else => Replay { ..before, is_sound: false }
   }
 }
@@ -80,7 +82,7 @@ pub spec fn replay(graph: Graph, steps: [Step]) -> Replay {
 // released.
 pub spec fn after_run(graph: Graph, before: Replay, node: NodeId, position: Int) -> Replay {
   require before.done.size == graph.nodes.size and before.alive.size == graph.nodes.size
-  require graph.has(node)
+  require graph.is_node(node)
 
   alive = before.alive.with_item_at(node, true)
   in_use = memory.size_of(graph, alive) + graph.nodes[node].scratch_size
@@ -101,7 +103,7 @@ pub spec fn after_run(graph: Graph, before: Replay, node: NodeId, position: Int)
 // A value may be released if it's alive, and isn't needed.
 pub spec fn after_release(graph: Graph, before: Replay, value: NodeId) -> Replay {
   require before.done.size == graph.nodes.size and before.alive.size == graph.nodes.size
-  require graph.has(value)
+  require graph.is_node(value)
 
   Replay {
     ..before,

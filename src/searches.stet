@@ -185,7 +185,7 @@ fn sources_of(graph: Graph) -> List<NodeId> {
 fn ready_after(evaluation: Evaluation, ready_before: [NodeId], node: NodeId) -> List<NodeId> {
   spec graph = evaluation.graph
   spec done = evaluation.state()
-  proved require graph.has(node) and done[node]
+  proved require graph.is_node(node) and done[node]
   proved require lists_ready(graph, done.with_item_at(node, false), ready_before)
   claim lists_ready(graph, done, result)
 
@@ -200,19 +200,19 @@ fn ready_after(evaluation: Evaluation, ready_before: [NodeId], node: NodeId) -> 
 
 // What it takes to run a node: a look at it, and at each of its edges.
 spec fn node_work(graph: Graph, node: NodeId) -> Int {
-  require graph.has(node)
+  require graph.is_node(node)
 
   1 + graph.nodes[node].inputs.size + graph.nodes[node].consumers.size
 }
 
 // What it takes to make a fork: a look at each ready node, and at its inputs.
 spec fn fork_work(graph: Graph, ready: [NodeId]) -> Int {
-  ready.sum(node => if graph.has(node) { 1 + graph.nodes[node].inputs.size } else { 1 })
+  ready.sum(node => if graph.is_node(node) { 1 + graph.nodes[node].inputs.size } else { 1 })
 }
 
 // What it costs to look at some nodes and their edges.
 fn work_for(graph: Graph, nodes: [NodeId]) -> i128 {
-  proved require every node in nodes { graph.has(node) }
+  proved require every node in nodes { graph.is_node(node) }
   claim result >= fork_work(graph, nodes) >= nodes.size
 
   nodes.sum(node => i128(1 + graph.nodes[node].inputs.size + graph.nodes[node].consumers.size))

@@ -1,7 +1,7 @@
 part of bounds
 
 spec fn memory_alone(graph: Graph, id: NodeId) -> Int {
-  require graph.has(id)
+  require graph.is_node(id)
 
   node = graph.nodes[id]
   node.inputs.sum(input => Int(graph.nodes[input].output_size))
@@ -21,7 +21,7 @@ proof fn run_needs_its_inputs(graph: Graph, done: [Bool], node: NodeId) {
 }
 
 proof fn every_order_runs(graph: Graph, node: NodeId) {
-  require graph.has(node)
+  require graph.is_node(node)
   claim no_order_below(graph, memory_alone(graph, node))
 
   prove every order: List<NodeId> {
@@ -39,7 +39,7 @@ spec fn requested_size(graph: Graph) -> Int {
 }
 
 spec fn memory_as_last(graph: Graph, id: NodeId) -> Int {
-  require graph.has(id)
+  require graph.is_node(id)
 
   node = graph.nodes[id]
   requested_size(graph)
@@ -71,7 +71,7 @@ proof fn last_run_of(graph: Graph, order: [NodeId]) {
 }
 
 proof fn last_run_fits(graph: Graph, last: NodeId) {
-  require graph.has(last) and graph.nodes[last].consumers.is_empty()
+  require graph.is_node(last) and graph.nodes[last].consumers.is_empty()
   claim memory_as_last(graph, last) <= graph.total_size
 
   spec done = range_list(0, graph.nodes.size).map(node => node != last)

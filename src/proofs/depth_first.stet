@@ -1,14 +1,14 @@
 part of depth_first
 
 // A node's estimate is at most one whole graph more than an earlier node's.
-spec fn most_needed(id: NodeId) -> Int { (id + 1) * Int.max_value() }
+spec fn most_needed(id: NodeId) -> Int { (id + 1) * (1 << 63) }
 
 spec fn are_bounded(needs: [i128]) -> Bool {
   every id, need in needs { 0 <= need <= most_needed(id) }
 }
 
 spec fn lists_inputs_of(graph: Graph, id: NodeId, listed: [NodeId]) -> Bool {
-  require graph.has(id)
+  require graph.is_node(id)
 
   (every input in listed { 0 <= input < id })
     and every input in graph.nodes[id].inputs { listed.has(input) }
@@ -16,7 +16,7 @@ spec fn lists_inputs_of(graph: Graph, id: NodeId, listed: [NodeId]) -> Bool {
 
 // With the node's output and scratch space, they take no more than the whole graph.
 spec fn fit_beside(graph: Graph, id: NodeId, inputs: [NodeId]) -> Bool {
-  require graph.has(id) and lists_inputs_of(graph, id, inputs)
+  require graph.is_node(id) and lists_inputs_of(graph, id, inputs)
 
   inputs.sum(input => Int(graph.nodes[input].output_size))
       + graph.nodes[id].output_size
@@ -67,7 +67,7 @@ spec fn is_descent(stack: [NodeId], is_done: [Bool]) -> Bool {
 
 // Every node leads to a sink, so once those have run, all have.
 proof fn sinks_come_last(graph: Graph, order: [NodeId], node: NodeId) {
-  require is_valid_start(graph, order) and graph.has(node)
+  require is_valid_start(graph, order) and graph.is_node(node)
   require every id, other in graph.nodes {
     if other.consumers.is_empty() { order.has(id) }
   }

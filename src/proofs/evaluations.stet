@@ -17,7 +17,7 @@ proof fn count_left_with_flag(nodes: [NodeId], done: [Bool], node: NodeId, flag:
 }
 
 pub proof fn counts_with_flag(graph: Graph, done: [Bool], node: NodeId, flag: Bool) {
-  require done.size == graph.nodes.size and graph.has(node) and done[node] != flag
+  require done.size == graph.nodes.size and graph.is_node(node) and done[node] != flag
 
   spec after = done.with_item_at(node, flag)
   spec change = if flag { -1 } else { 1 }

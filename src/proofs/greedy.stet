@@ -26,7 +26,7 @@ spec fn Queue.is_sound(self, graph: Graph, done: [Bool], released: Int) -> Bool 
   @positions_in_guide.size == done.size
     and @growths.size == done.size
     and (every id: Int {
-      if @holds(id) { graph.has(id) and @growths[id] is not none }
+      if @holds(id) { graph.is_node(id) and @growths[id] is not none }
     })
     and every id, known in @growths {
       if known is some(growth) {
@@ -36,7 +36,7 @@ spec fn Queue.is_sound(self, graph: Graph, done: [Bool], released: Int) -> Bool 
 }
 
 proof fn nothing_ready_means_done(graph: Graph, done: [Bool], node: NodeId) {
-  require done.size == graph.nodes.size and graph.has(node)
+  require done.size == graph.nodes.size and graph.is_node(node)
   require every id in 0..done.size { not is_ready(graph, done, id) }
   decreases node
   claim done[node]
@@ -63,7 +63,7 @@ spec fn most_released(graph: Graph, done: [Bool]) -> Int {
 
 // The total size of those of the values that have one consumer left.
 spec fn credit_for(graph: Graph, done: [Bool], values: [NodeId]) -> Int {
-  require every value in values { graph.has(value) }
+  require every value in values { graph.is_node(value) }
 
   values.sum(value => if count_left(graph.nodes[value].consumers, done) == 1 {
     graph.nodes[value].output_size
@@ -73,7 +73,7 @@ spec fn credit_for(graph: Graph, done: [Bool], values: [NodeId]) -> Int {
 }
 
 proof fn credit_fits(graph: Graph, done: [Bool], node: NodeId, count: Int) {
-  require done.size == graph.nodes.size and graph.has(node) and not done[node]
+  require done.size == graph.nodes.size and graph.is_node(node) and not done[node]
   require 0 <= count <= graph.nodes[node].inputs.size
 
   spec after = done.with_item_at(node, true)

@@ -2,7 +2,7 @@ part of memory
 
 // The total size of those of the values that are flagged.
 pub spec fn size_among(graph: Graph, values: [NodeId], flags: [Bool]) -> Int {
-  require flags.size == graph.nodes.size and every value in values { graph.has(value) }
+  require flags.size == graph.nodes.size and every value in values { graph.is_node(value) }
 
   values.sum(value => if flags[value] { graph.nodes[value].output_size } else { 0 })
 }
@@ -13,7 +13,7 @@ pub proof fn size_of_nothing(graph: Graph, flags: [Bool]) {
 }
 
 pub proof fn size_with_flag(graph: Graph, flags: [Bool], value: NodeId, flag: Bool) {
-  require flags.size == graph.nodes.size and graph.has(value)
+  require flags.size == graph.nodes.size and graph.is_node(value)
   claim size_of(graph, flags.with_item_at(value, flag))
     == size_of(graph, flags)
       + (if flag { graph.nodes[value].output_size } else { 0 })
@@ -38,7 +38,7 @@ pub proof fn size_differs_among(graph: Graph, a: [Bool], b: [Bool], values: [Nod
 
 // The total size of those of the values that nothing needs.
 pub spec fn unneeded_size(graph: Graph, done: [Bool], values: [NodeId]) -> Int {
-  require done.size == graph.nodes.size and every value in values { graph.has(value) }
+  require done.size == graph.nodes.size and every value in values { graph.is_node(value) }
 
   values.sum(value => if is_needed(graph, done, value) {
     0
@@ -48,7 +48,7 @@ pub spec fn unneeded_size(graph: Graph, done: [Bool], values: [NodeId]) -> Int {
 }
 
 pub proof fn only_inputs_stop_being_needed(graph: Graph, done: [Bool], node: NodeId) {
-  require done.size == graph.nodes.size and graph.has(node)
+  require done.size == graph.nodes.size and graph.is_node(node)
   claim every value in 0..done.size {
     graph.nodes[node].inputs.has(value)
       or is_needed(graph, done, value) == is_needed(graph, done.with_item_at(node, true), value)
@@ -80,12 +80,12 @@ pub proof fn size_fits(graph: Graph, flags: [Bool]) {
 }
 
 pub proof fn run_fits(graph: Graph, done: [Bool], node: NodeId) {
-  require done.size == graph.nodes.size and graph.has(node) and not done[node]
+  require done.size == graph.nodes.size and graph.is_node(node) and not done[node]
   claim memory_to_run(graph, done, node) <= graph.total_size
 }
 
 pub proof fn inputs_fit(graph: Graph, node: NodeId) {
-  require graph.has(node)
+  require graph.is_node(node)
 
   spec inputs = graph.nodes[node].inputs
   claim inputs.sum(input => Int(graph.nodes[input].output_size))
@@ -100,7 +100,7 @@ pub proof fn inputs_fit(graph: Graph, node: NodeId) {
 }
 
 pub proof fn unneeded_inputs_fit(graph: Graph, done: [Bool], node: NodeId, count: Int) {
-  require done.size == graph.nodes.size and graph.has(node)
+  require done.size == graph.nodes.size and graph.is_node(node)
   require 0 <= count <= graph.nodes[node].inputs.size
   claim 0 <= unneeded_size(graph, done, graph.nodes[node].inputs[..count]) <= graph.total_size
 

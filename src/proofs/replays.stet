@@ -7,7 +7,7 @@ pub proof fn sound_steps_lose_nothing(graph: Graph, steps: [Step]) {
   claim loses_nothing(graph, steps)
   claim every step in steps {
     if step is :release(value) {
-      graph.has(value) and not memory.is_needed(graph, end.done, value)
+      graph.is_node(value) and not memory.is_needed(graph, end.done, value)
     }
   }
 
@@ -32,7 +32,7 @@ pub spec fn node_of(step: Step) -> NodeId {
 
 pub proof fn sound_steps_name_nodes(graph: Graph, steps: [Step]) {
   require replay(graph, steps).is_sound
-  claim every step in steps { graph.has(node_of(step)) }
+  claim every step in steps { graph.is_node(node_of(step)) }
 
   if not steps.is_empty() { sound_steps_name_nodes(graph, steps[..steps.size - 1]) }
 }

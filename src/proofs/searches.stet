@@ -46,7 +46,7 @@ spec fn leads_to(graph: Graph, path: [Turn], done: [Bool], limit: Int) -> Bool {
   claim if result { done.count(flag => flag) == path.size }
 
   turn = path.last() else return done == memory.flags_of(graph, [])
-  if not (graph.has(turn.node) and done[turn.node]) { return false }
+  if not (graph.is_node(turn.node) and done[turn.node]) { return false }
   before = done.with_item_at(turn.node, false)
   lists_ready(graph, before, turn.fork.ready)
     and fits(graph, before, turn.node, limit)
