@@ -52,7 +52,7 @@ The budget counts the nodes and edges that the search looks at. The default of 1
 
 ## What's proved
 
-These hold for any graph, order and budget. The claims are in lowmem.stet, src/searches.stet and src/graphs.stet, and their terms are defined in src/replays.stet, src/memory.stet, src/orders.stet and src/optimality.stet.
+These hold for any graph, order and budget. The claims are in lowmem.stet, src/searches.stet, src/budgets.stet and src/graphs.stet, and their terms are defined in src/replays.stet, src/memory.stet, src/orders.stet and src/optimality.stet.
 
 - Every node runs once, and after its inputs. Each order that the package tries is valid: the depth-first one, the greedy ones and those that the search finds.
 - No value is released before its last use, and a requested output is never released. Every other value is released once, and none is still held at a run that comes after its last use.
@@ -61,7 +61,7 @@ These hold for any graph, order and budget. The claims are in lowmem.stet, src/s
 - `improve` and `plan_in_order` refuse an order exactly when it isn't valid, and the error names its first mistake.
 - A plan is only called optimal after a completed search, and then no valid order has a lower peak.
 - `plan` and `improve` search once, with exactly your budget, and only give up when what's left of it can't pay for the next move.
-- The search pays for each move before it makes it. Trying a node costs at least a unit for the node, each of its edges and each word of the set of finished nodes. Choosing among the nodes that are then ready costs at least a unit for each of them and each of their inputs. What it keeps is paid for too: the words of its dead ends, and the lists along its path.
+- The search pays for each move before it makes it, and never gets any of that back. Trying a node costs at least a unit for the node, each of its edges and each word of the set of finished nodes. Choosing among the nodes that are then ready costs at least a unit for each of them and each of their inputs. What it keeps is paid for too: the words of its dead ends, and the lists along its path.
 - No call panics, and `plan`, `improve` and `plan_in_order` always end. They can't read the clock or anything else outside their arguments.
 - The graph holds the sizes, inputs and requests that you gave it, and a call that's refused leaves it as it was.
 

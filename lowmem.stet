@@ -5,6 +5,7 @@ pub module
 
 must not panic
 
+import ./src/budgets { Budget }
 import ./src/depth_first { depth_first_order }
 import ./src/graphs
 import ./src/greedy { Preference, greedy_order }
@@ -84,13 +85,15 @@ spec fn is_right(graph: Graph, candidate: Plan) -> Bool {
     and if candidate.is_optimal { no_order_below(graph, candidate.peak) }
 }
 
-// There's one search. It starts with exactly this budget, and pays for each fork out of that.
+// There's one search, and one budget. It starts with exactly this much, and pays for each fork out
+// of that.
 spec fn searches_once_with(budget: Int) -> Bool {
   search_below.calls.size == 1
     and (every search_below(budget: given) returned _ { given == budget })
     and searches.Fork.new.calls.size <= budget
     and Search.new.calls.size == 1
-    and every Search.new(budget: given) returned _ { given == budget }
+    and (every Search.new(budget: given) returned _ { given == budget })
+    and Budget.new.calls.size == 1
 }
 
 // The plan only departs from the order for a lower peak, so the order wins a tie.
@@ -145,8 +148,8 @@ fn search_below(graph: Graph, take best: Plan, budget: Size) -> Plan {
     // The best peak only falls, so the search is never asked to raise its limit.
     invariant search.graph == graph and best.peak - 1 <= search.limit
     invariant is_right(graph, best) and improves_on(best, old best) and not best.is_optimal
-    invariant searches.Fork.new.calls.size <= budget - search.budget
-    decreases search.budget
+    invariant searches.Fork.new.calls.size <= budget - search.budget.left
+    decreases search.budget.left
 
     match search.find_order(best.peak - 1, best.order) {
       :found(order) => keep_if_better(edit best, graph, order)

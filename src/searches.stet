@@ -4,6 +4,7 @@
 part proofs/searches
 
 import ./bounds { lower_bound }
+import ./budgets { Budget }
 import ./evaluations { Evaluation }
 import ./graphs { Graph, NodeId }
 import ./memory
@@ -21,7 +22,7 @@ pub type Search {
   // The sets of finished nodes from which the rest can't be run within the limit.
   dead_ends: Set<NodeSet>,
   // The work that's left, in units of about one node, edge or word that's looked at.
-  pub readonly budget: Size,
+  pub readonly budget: Budget,
 }
   claim @lower_bound >= 0 and no_order_below(@graph, @lower_bound)
   claim are_dead_ends(@graph, @dead_ends, @limit)
@@ -33,14 +34,14 @@ data Fork { ready: List<NodeId>, untried: List<NodeId> }
 data Turn { fork: Fork, node: NodeId }
 
 pub fn Search.new(graph: Graph, budget: Size) -> Search {
-  claim result.graph == graph and result.budget == budget and result.limit == Int.max_value()
+  claim result.graph == graph and result.budget.left == budget and result.limit == Int.max_value()
 
   Search {
     graph,
     lower_bound: lower_bound(graph),
     limit: Int.max_value(),
     dead_ends: Set(),
-    budget,
+    budget: Budget.new(budget),
   }
 }
 
@@ -55,31 +56,34 @@ pub fn Search.find_order(edit self, limit: Int, guide: [NodeId]) -> Outcome {
   }
 
   claim if result is :impossible { no_order_below(@graph, limit + 1) }
-  claim result is :out_of_budget or @budget < old @budget
-  claim @budget <= old @budget
-  claim if result is :out_of_budget { spend returned false }
+  claim result is :out_of_budget or @budget.left < old @budget.left
+  claim @budget.left <= old @budget.left
+  claim if result is :out_of_budget { Budget.spend returned false }
 
   // No node is run, and no fork is made, until it has been paid for.
   claim before Evaluation.run(evaluation, node) {
-    last spend(work: paid) returned true
+    last Budget.spend(work: paid) returned true
       and evaluation.graph.has(node)
       and paid >= evaluation.done.word_count() + node_work(evaluation.graph, node)
   }
 
   claim before Fork.new(evaluation, ready) {
-    last spend(work: paid) returned true and paid >= fork_work(evaluation.graph, ready)
+    last Budget.spend(work: paid) returned true and paid >= fork_work(evaluation.graph, ready)
   }
 
-  claim Evaluation.run.calls.size + Fork.new.calls.size <= old @budget - @budget
+  claim Evaluation.run.calls.size + Fork.new.calls.size <= old @budget.left - @budget.left
+  claim if succeeds {
+    Evaluation.run.calls.size + Fork.new.calls.size <= Budget.spend.calls.size
+  }
 
   // The words of each new dead end are paid for, apart from the one for the empty path.
   spec words = (old @graph).nodes.size.ceil_div(64)
-  claim (@dead_ends.size - old @dead_ends.size - 1) * words <= old @budget - @budget
+  claim (@dead_ends.size - old @dead_ends.size - 1) * words <= old @budget.left - @budget.left
   claim terminates
 
   proof dead_ends_stay_dead(@graph, @dead_ends, @limit, limit)
   @limit = limit
-  if not spend(edit @budget, 1 + @graph.nodes.size) { return :out_of_budget }
+  if not @budget.spend(1 + @graph.nodes.size) { return :out_of_budget }
   if limit < @lower_bound { return :impossible }
 
   positions = positions_in(@graph, guide)
@@ -96,15 +100,16 @@ pub fn Search.find_order(edit self, limit: Int, guide: [NodeId]) -> Outcome {
     invariant all_fit(@graph, evaluation.state(), fork.untried, limit)
     invariant misses_nothing(@graph, evaluation.state(), fork.untried, limit)
     invariant evaluation.done.word_count() == words
-    invariant Evaluation.run.calls.size + Fork.new.calls.size <= old @budget - @budget
+    invariant Evaluation.run.calls.size + Fork.new.calls.size <= old @budget.left - @budget.left
+    invariant Evaluation.run.calls.size + Fork.new.calls.size <= Budget.spend.calls.size
 
     // The budget has paid for all that's kept: a set for each new dead end, one that each turn may
     // yet become, and the lists at each fork.
     invariant (@dead_ends.size - old @dead_ends.size + path.size) * words
         + path.sum(turn => turn.fork.length())
         + fork.length()
-      <= old @budget - @budget
-    decreases (@budget, path.size)
+      <= old @budget.left - @budget.left
+    decreases (@budget.left, path.size)
 
     spec done = evaluation.state()
     prove path.sum(turn => turn.fork.length()) >= 0 and path.size * words >= 0
@@ -119,7 +124,7 @@ pub fn Search.find_order(edit self, limit: Int, guide: [NodeId]) -> Outcome {
     }
 
     work = evaluation.done.word_count() + work_for(@graph, [node])
-    if not spend(edit @budget, work) { return :out_of_budget }
+    if not @budget.spend(work) { return :out_of_budget }
     evaluation.run(node)
     prove evaluation.state().with_item_at(node, false) == done
     if @dead_ends.has(evaluation.done) {
@@ -129,7 +134,7 @@ pub fn Search.find_order(edit self, limit: Int, guide: [NodeId]) -> Outcome {
     }
 
     ready = ready_after(evaluation, fork.ready, node)
-    if not spend(edit @budget, work_for(@graph, ready)) { return :out_of_budget }
+    if not @budget.spend(work_for(@graph, ready)) { return :out_of_budget }
     path.push(Turn { fork, node })
     fork = Fork.new(evaluation, ready, limit, positions)
   }
@@ -216,13 +221,4 @@ fn work_for(graph: Graph, nodes: [NodeId]) -> i128 {
   claim result >= fork_work(graph, nodes) >= nodes.size
 
   nodes.sum(node => i128(1 + graph.nodes[node].inputs.size + graph.nodes[node].consumers.size))
-}
-
-// Returns false if the budget doesn't cover the work.
-fn spend(edit budget: Size, work: i128) -> Bool {
-  require work >= 0
-  claim result == (work <= old budget) and budget == old budget - if result { work } else { 0 }
-
-  budget = Size.of(budget - work) else return false
-  true
 }

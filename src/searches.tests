@@ -14,7 +14,7 @@ test "the dead ends that are kept never take more words than the budget has" {
   budget = each(0, 1, 121, 122, 1000, 100_000)
   var search = Search.new(graph, budget)
   expect search.find_order(450, order_as_added(graph)) == :out_of_budget
-  expect search.dead_ends.size * 2 <= budget - search.budget
+  expect search.dead_ends.size * 2 <= budget - search.budget.left
 }
 
 test "a guide that's within the limit is found with no dead ends" {
