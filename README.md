@@ -63,8 +63,8 @@ These hold for any graph, order and budget. The claims are in lowmem.stet, src/s
 - `plan` and `improve` search once, with exactly your budget, and only give up when what's left of it can't pay for the next move.
 - The search pays for each move before it makes it, and never gets any of that back. Trying a node costs at least a unit for the node, each of its edges and each word of the set of finished nodes. Choosing among the nodes that are then ready costs at least a unit for each of them and each of their inputs. What it keeps is paid for too: the words of its dead ends, and the lists along its path.
 - No call panics, and `plan`, `improve` and `plan_in_order` always end. They can't read the clock or anything else outside their arguments.
-- The graph holds the sizes, inputs and requests that you gave it, and a call that's refused leaves it as it was.
+- The graph holds the sizes, inputs and requests that you gave it, and a call that's refused leaves it as it was. The error names an id of yours that isn't in the graph, or if there's none, says that the sizes are too large.
 
 **Where the proofs stop.** They don't cover running out of memory. They rely on the claims of Stet's standard library, such as its sorts'. The claims on the budget are about those moves and what they keep, and not about time or bytes, so they wouldn't notice a move that was made slower. No limit is proved on the work of the other orders, or of the lower bound.
 
-**Only tested:** that the search's memory stays within about 32 bytes for each unit of the budget, that it isn't charged too much to finish on small graphs, how good the greedy and depth-first orders are, and which error `add` and `request` give. Times are only measured. The tests compare plans with a slow model that tries every choice, on random graphs of up to 12 nodes, and a script plans graphs of up to 300,000.
+**Only tested:** that the search's memory stays within about 32 bytes for each unit of the budget, that it isn't charged too much to finish on small graphs, and how good the greedy and depth-first orders are. Times are only measured. The tests compare plans with a slow model that tries every choice, on random graphs of up to 12 nodes, and a script plans graphs of up to 300,000.

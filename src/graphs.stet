@@ -63,6 +63,13 @@ pub fn Graph.add(
       and old @total_size + output_size + scratch_size <= Int.max_value())
 
   claim if fails { identical(self, old self) }
+  claim if fails error {
+    match error {
+      :unknown_node(id) => inputs.has(id) and not @is_node(id)
+      :too_large => every input in inputs { @is_node(input) }
+    }
+  }
+
   claim if succeeds {
     result == old @nodes.size
       and @nodes.size == result + 1
@@ -109,6 +116,7 @@ fn add_consumer(edit nodes: [Node], inputs: [NodeId], consumer: NodeId) {
 // Marks a node's output as a result of the whole computation, so that it's never released.
 pub fn Graph.request(edit self, id: NodeId) fails GraphError {
   claim succeeds == (old self).has(id)
+  claim if fails error { error == :unknown_node(id) }
   claim @nodes.size == old @nodes.size
   claim every other, node in old @nodes {
     @nodes[other] == Node { ..node, is_requested: node.is_requested or other == id }

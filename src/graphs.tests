@@ -20,6 +20,7 @@ test "a node can't read itself, a later node or one that doesn't exist" {
   before = graph
   unknown = each(-1, 1, 2, Int.max_value())
   expect graph.add(1, [first, unknown]) fails :unknown_node(unknown)
+  expect graph.add(1, [unknown, first]) fails :unknown_node(unknown)
   expect graph.request(unknown) fails :unknown_node(unknown)
   expect graph == before
 }
