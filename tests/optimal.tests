@@ -71,3 +71,25 @@ test "the search ends at once if the requested outputs set the peak" {
   planned = plan(graph, budget: 1000)
   expect planned.is_optimal and planned.peak == 50 + 100 * 10 + 5
 }
+
+test "the default budget settles 99 in 100 random graphs of 30 nodes" {
+  var settled = 0
+  for seed in 0..200 {
+    jobs = random_jobs(seed, 30)
+    planned = plan(graph_of(jobs))
+    expect_replays(jobs, planned)
+    if planned.is_optimal { settled += 1 }
+  }
+
+  expect settled >= 198
+}
+
+test "branches that can go in any order are searched as sets, and not in every order" {
+  var graph = Graph.new()
+  summaries = List.filled_by(12, _ => graph.add(1, [graph.add(100, [graph.add(100)])]))
+  graph.request(graph.add(1, summaries))
+
+  // There are 4,096 sets of finished branches, and 479 million orders of them.
+  planned = plan(graph)
+  expect planned.is_optimal and planned.peak == 200 + 11
+}
