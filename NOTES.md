@@ -5,7 +5,7 @@
 - **Can a node write its output over an input?** The spec says that an output lives until its last consumer *finishes*, so it can't. A running node's inputs, output and scratch space all count at once.
 - **What if the user's order isn't valid?** It's refused, with the first mistake in it. Ignoring it would silently drop the promise to do no worse.
 - **When is a search complete?** When it has ruled out every lower peak. It may do that in its first move, as when one node and its inputs already need the whole peak, so a large graph can be called optimal too. "Small" is left to the budget, with no limit on the number of nodes.
-- **What does the budget limit?** The exact search's work, in nodes and edges. It isn't a number of bytes, though memory grows in step with it. The quick orders, and one pass over the graph for a lower bound, run whatever the budget is.
+- **What does the budget limit?** The exact search's work, in nodes and edges. It isn't a number of bytes, though memory grows in step with it: the default takes 180 MB on a graph with 4,100 nodes that are ready at once. The alternatives are a smaller default, which settles fewer graphs, or a separate limit on bytes. The quick orders, and one pass over the graph for a lower bound, run whatever the budget is.
 
 ## Rules that must always hold
 1. Every node runs exactly once, and only after all of its inputs.

@@ -40,6 +40,8 @@ demo/main.stet is a longer example, with named nodes. Build it with `stet build 
 | `improve(graph, order, budget)` | Does the same, but keeps your order unless it finds a lower peak. It fails if your order isn't valid. |
 | `plan_in_order(graph, order)` | Plans the releases for your order, and leaves the order as it is. It fails in the same way. |
 
+Each size and budget is a `Size`, from 0 to 2^56. Passing any other number panics in your code, before the call, so check one from outside with `Size.of`. For no limit on the search, pass `Size.largest()`.
+
 A `Plan` has the `steps`, the `order` that they run the nodes in, the `peak`, the `peak_step` that first reaches it, the values that are `alive_at_peak`, and `is_optimal`.
 
 While a node runs, the memory in use is its output, its scratch space, and every earlier output that's requested or has a consumer that hasn't finished. Every node runs once, even if nothing requested depends on it. Since inputs are added first, a graph can't have a cycle. If your nodes come in any order, sort them with `dependency_order` from Stet's `graph` package.
@@ -48,7 +50,7 @@ While a node runs, the memory in use is its output, its scratch space, and every
 
 It tries your order, the order in which the nodes were added and a depth-first order, and two greedy orders that are guided by each of those. Then an exact search looks for a lower peak, until it has ruled one out or used up its budget. If the budget runs out, you get the best order so far, and `is_optimal` is false.
 
-The budget counts the nodes and edges that the search looks at. The default of 10 million takes about 0.1 s and 10 to 30 MB, or up to about 320 MB if thousands of nodes are ready at once. Time and memory both grow in step with it. The default usually settles a graph of 30 nodes, and a much larger one if it's narrow or one node sets its peak. The other orders aren't counted, and take up to about 0.7 s for 100,000 nodes and 7 s for a million. bench/main.stet measures the times.
+The budget counts the nodes and edges that the search looks at. The default of 10 million takes about 0.1 to 0.3 s and 10 to 60 MB, or up to about 320 MB if thousands of nodes are ready at once. Time and memory both grow in step with it. The default usually settles a graph of 30 nodes, and a much larger one if it's narrow or one node sets its peak. It can't pay to go through a whole order of more than about 25,000 nodes, so there the search never improves on the other orders. The other orders aren't counted, and take up to about 0.7 s for 100,000 nodes and 7 s for a million. bench/main.stet measures the times.
 
 ## What's proved
 
@@ -67,4 +69,4 @@ These hold for any graph, order and budget. The claims are in lowmem.stet, src/s
 
 **Where the proofs stop.** They don't cover running out of memory. They rely on the claims of Stet's standard library, such as its sorts'. The claims on the budget are about those moves and what they keep, and not about time or bytes, so they wouldn't notice a move that was made slower. No limit is proved on the work of the other orders, or of the lower bound.
 
-**Only tested:** that the search's memory stays within about 32 bytes for each unit of the budget, that it isn't charged too much to finish on small graphs, and how good the greedy and depth-first orders are. Times are only measured. The tests compare plans with a slow model that tries every choice, on random graphs of up to 12 nodes, and a script plans graphs of up to 300,000.
+**Only tested:** that the search's memory stays within about 32 bytes for each unit of the budget, that it finishes on most small graphs, that a plan is no worse than the greedy and depth-first orders, and how good those are. Times are only measured. The tests compare plans with a slow model that tries every choice, on random graphs of up to 12 nodes, and a script plans graphs of up to 300,000. Another releases two programs that import the package, one of them under `must not panic` and `must terminate`.
