@@ -147,6 +147,8 @@ fn search_below(graph: Graph, take best: Plan, budget: Size) -> Plan {
   loop {
     // The best peak only falls, so the search is never asked to raise its limit.
     invariant search.graph == graph and best.peak - 1 <= search.limit
+
+    // Wherever the budget runs out, there's a plan to return.
     invariant is_right(graph, best) and improves_on(best, old best) and not best.is_optimal
     invariant searches.Fork.new.calls.size <= budget - search.budget.left
     decreases search.budget.left
