@@ -1,25 +1,41 @@
 # Notes
 
 ## Open questions about the spec
-- **Does a node run if no requested output depends on it?** The spec speaks of ordering "the nodes", so every node runs, since it may be there for its effect, such as saving a file. To skip a node, leave it out of the graph.
-- **Can a node write its output over an input?** The spec says that an output lives until its last consumer *finishes*, so it can't. A running node's inputs, output and scratch space all count at once.
-- **What if the user's order isn't valid?** It's refused, with the first mistake in it. Ignoring it would silently drop the promise to do no worse.
-- **When is a search complete?** When it has ruled out every lower peak. It may do that in its first move, as when one node and its inputs already need the whole peak, so a large graph can be called optimal too. "Small" is left to the budget, with no limit on the number of nodes.
-- **What does the budget limit?** The exact search's work, in nodes and edges. It isn't a number of bytes, though memory grows in step with it: the default takes 180 MB on a graph with 4,100 nodes that are ready at once. The alternatives are a smaller default, which settles fewer graphs, or a separate limit on bytes. The quick orders, and one pass over the graph for a lower bound, run whatever the budget is.
+- **What is "worse than my order" once values have to be moved?** More traffic. The plan with less traffic wins, even if another has a lower peak, since both are within the limit.
+- **Which is "the order that it picks without a limit" when I supply one?** The one that `improve` picks for my order and budget, and not the one that `plan` picks. Trying both would take a second search, and so twice the budget.
 
 ## Rules that must always hold
 1. Every node runs exactly once, and only after all of its inputs.
 2. No value is released before its last use, and every value that I didn't request is released as soon as that use is over.
 3. An output that I requested is never released.
-4. Replaying the steps gives exactly the reported peak, and the reported values are the ones that are alive at that moment.
+4. Replaying the steps gives exactly the reported peak, and the reported values are the ones that are alive at that moment. With a limit, both count only what's in memory, and the replay also gives exactly the reported totals.
 5. The plan is never worse than a valid order that I supplied.
-6. A plan is called optimal only after a completed search, and then no valid order has a lower peak.
+6. A plan is called optimal only after a completed search, and then no valid order has a lower peak. A plan that moves a value is never called optimal.
 7. The search stays within the budget that I gave it.
+8. Replaying a plan never uses more memory than my limit.
+9. No value is lost: each is in memory whenever it's read, and every requested output is in memory at the end.
+10. A limit that can be met is never refused.
 
 ## Other rules
-- When orders tie, the supplied one is kept. If there's none, or it's beaten, a tie goes to the order in which the nodes were added.
-- The same graph, order and budget always give the same plan. The budget counts work, and not time.
+- Every node runs, even if no requested output depends on it, since it may be there for its effect.
+- A node can't write its output over an input. Its inputs, output and scratch space all count at once.
+- An order that isn't valid is refused, with the first mistake in it, before any limit is looked at.
+- A search is complete when it has ruled out every lower peak. It may do that in its first move, so a large graph can be called optimal too.
+- The budget limits the exact search's work, in nodes and edges, and not its bytes. The quick orders, the lower bound and the work of fitting a limit are done whatever the budget is.
+- When peaks tie, the supplied order is kept. If there's none, or it's beaten, a tie goes to the order in which the nodes were added.
+- The same graph, order, limit and budget always give the same plan. The budget counts work, and not time.
 - With a budget of 0 there is no search, so nothing is called optimal, not even the plan for an empty graph.
-- A node that lists an input twice, as in `x * x`, holds it once, and it's released once.
+- A node that lists an input twice, as in `x * x`, holds it once, and it's loaded and released once.
 - Requesting an output twice is the same as requesting it once.
 - A node that's refused leaves the graph as it was.
+
+With a memory limit:
+- If the plan that I'd get without the limit fits, I get that plan, with nothing moved.
+- A limit is refused exactly when it's below one node's inputs, output and scratch space together, or below all the requested outputs together. The error gives the least limit that would work, and the lowest-numbered node that needs that much, or else the requested outputs.
+- A limit can be any Int, since a node can need more than the largest size. One below 0 is refused like any other that's too low, even for an empty graph.
+- Between two runs come the releases, then spills and evictions, then loads. A value is put out just before the run that needs its room. It's loaded just before a run that reads it, or after the last run if it's requested.
+- A stored copy stays until its value is released, so no value is spilled twice.
+- The peak's step is the first run or load that reaches it.
+- No trip is needless: keeping any one value in memory, from a spill or eviction to its next load, would break the limit.
+- Traffic, which is what's written plus what's read, is no more than under either hand rule for the same order. Until the next run fits, those put out a value that it doesn't read: the one that's next needed latest (the end counts as a use of requested outputs), or the smallest. Ties go to the lowest id.
+- Where the package chooses the order, traffic is no more than if it had kept my order, the order as added, or the order that it picks without a limit. Ties in traffic go to my order, then to the order as added.
