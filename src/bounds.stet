@@ -19,24 +19,40 @@ fn hungriest_node(graph: Graph) -> Int {
   claim result >= 0 and no_order_below(graph, result)
 
   var most = 0
-  for id, node in graph.nodes {
+  for id in 0..graph.nodes.size {
     proof every_order_runs(graph, id)
-    proof memory.inputs_fit(graph, id)
-    prove 0 <= node.inputs.sum(input => Int(graph.nodes[input].output_size)) <= graph.total_size
-    inputs = node.inputs.sum(input => Int(graph.nodes[input].output_size))
-    most = max(most, inputs + node.output_size + node.scratch_size)
+    most = max(most, need_of_node(graph, id))
   }
 
   most
+}
+
+// A node's inputs, output and scratch space together.
+pub fn need_of_node(graph: Graph, id: NodeId) -> Int {
+  proved require graph.is_node(id)
+  claim result >= 0 and result == memory_alone(graph, id)
+
+  node = graph.nodes[id]
+  proof memory.inputs_fit(graph, id)
+  prove 0 <= node.inputs.sum(input => Int(graph.nodes[input].output_size)) <= graph.total_size
+  inputs = node.inputs.sum(input => Int(graph.nodes[input].output_size))
+  inputs + node.output_size + node.scratch_size
+}
+
+// All the requested outputs together.
+pub fn need_of_requests(graph: Graph) -> Int {
+  claim result >= 0 and result == requested_size(graph)
+
+  // With an i128, only the whole sum has to be proved to fit.
+  prove 0 <= requested_size(graph) <= graph.total_size
+  Int(graph.nodes.sum(node => i128(node.output_size - unrequested_size(node))))
 }
 
 // The last node to run is one that nothing reads, and every requested output is alive beside it.
 fn lightest_finish(graph: Graph) -> Int {
   claim no_order_below(graph, result)
 
-  // With an i128, only the whole sum has to be proved to fit.
-  prove 0 <= requested_size(graph) <= graph.total_size
-  requested = Int(graph.nodes.sum(node => i128(node.output_size - unrequested_size(node))))
+  requested = need_of_requests(graph)
   var least: Int? = none
   for id, node in graph.nodes {
     invariant every sink in 0..id {
