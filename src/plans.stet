@@ -118,12 +118,18 @@ fn alive_after(graph: Graph, steps: [Step]) -> List<NodeId> {
     }
   }
 
-  var alive = List<NodeId>()
-  for value in 0..is_alive.size {
-    invariant lists(alive, is_alive[..value])
+  flagged(is_alive)
+}
 
-    if is_alive[value] { alive.push(value) }
+pub fn flagged(flags: [Bool]) -> List<NodeId> {
+  claim lists(result, flags)
+
+  var values = List<NodeId>()
+  for value in 0..flags.size {
+    invariant lists(values, flags[..value])
+
+    if flags[value] { values.push(value) }
   }
 
-  alive
+  values
 }

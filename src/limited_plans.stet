@@ -1,0 +1,36 @@
+// Plans that keep within a memory limit. They have types of their own, so that a program that gives
+// no limit only has to handle runs and releases.
+
+import ./graphs { NodeId }
+
+pub type LimitedStep =
+  | run(NodeId)
+  // Ends a value, and frees its stored copy too, if it has one.
+  | release(NodeId)
+  // Writes a value to storage, and frees its memory.
+  | spill(NodeId)
+  // Reads a value back into memory. The stored copy stays.
+  | load(NodeId)
+  // Frees the memory of a value that already has a stored copy.
+  | evict(NodeId)
+
+pub data LimitedPlan {
+  // The nodes, in the order that the steps run them.
+  order: List<NodeId>,
+  steps: List<LimitedStep>,
+  // The most memory that's ever in use: the values in memory, and the running node's scratch.
+  peak: Int,
+  // The position in `steps` of the first run or load that reaches the peak. Only an empty graph has
+  // none.
+  peak_step: Size?,
+  // The values that are in memory during that step, including its own, in ascending order.
+  alive_at_peak: List<NodeId>,
+  // Whether nothing is moved, and a completed search has shown that no order has a lower peak.
+  is_optimal: Bool,
+  // The sizes of all the spills, and of all the loads. A value can be loaded many times, so these
+  // are wider than an Int.
+  total_written: i128,
+  total_read: i128,
+  // The most storage that's in use at once.
+  peak_storage: Int,
+}
