@@ -9,12 +9,15 @@ import ./src/budgets { Budget }
 import ./src/depth_first { depth_first_order }
 import ./src/graphs
 import ./src/greedy { Preference, greedy_order }
+import ./src/limited_plans { unmoved }
+import ./src/limits { check_limit }
 import ./src/memory { peak_of }
 import ./src/optimality { no_order_below }
 import ./src/orders { is_first_mistake, is_valid_order, order_as_added }
 import ./src/plans
 import ./src/replays { loses_nothing, replays_as_reported }
 import ./src/searches { Search }
+import ./src/spilling { fit }
 
 pub type Graph = graphs.Graph
 pub type GraphError = graphs.GraphError
@@ -24,6 +27,10 @@ pub type EarlyNode = orders.EarlyNode
 pub type OrderError = orders.OrderError
 pub type Plan = plans.Plan
 pub type Step = plans.Step
+pub type LimitedPlan = limited_plans.LimitedPlan
+pub type LimitedStep = limited_plans.LimitedStep
+pub type LimitError = limits.LimitError
+pub type Need = limits.Need
 
 claim never uses Search.find_order except [search_below]
 
@@ -76,6 +83,15 @@ pub fn plan_in_order(graph: Graph, order: [NodeId]) -> Plan fails OrderError use
   claim terminates
 
   plans.schedule(graph, order)
+}
+
+// Like `plan_in_order`, but moves values to storage and back if that's what it takes to keep memory
+// within the limit.
+pub fn plan_in_order_within(graph: Graph, order: [NodeId], limit: Int) -> LimitedPlan
+    fails OrderError | LimitError uses nothing {
+  unlimited = plan_in_order(graph, order)
+  check_limit(graph, limit)
+  if unlimited.peak <= limit { unmoved(unlimited) } else { fit(graph, order, limit) }
 }
 
 // What every plan promises.

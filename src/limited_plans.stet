@@ -2,6 +2,7 @@
 // no limit only has to handle runs and releases.
 
 import ./graphs { NodeId }
+import ./plans { Plan, Step }
 
 pub type LimitedStep =
   | run(NodeId)
@@ -33,4 +34,29 @@ pub data LimitedPlan {
   total_read: i128,
   // The most storage that's in use at once.
   peak_storage: Int,
+}
+
+// What the plan writes, plus what it reads.
+pub fn LimitedPlan.traffic(self) -> i128 { @total_written + @total_read }
+
+// The same plan, with nothing moved.
+pub fn unmoved(take plan: Plan) -> LimitedPlan {
+  LimitedPlan {
+    order: take plan.order,
+    steps: plan.steps.map(limited_step),
+    peak: plan.peak,
+    peak_step: plan.peak_step,
+    alive_at_peak: take plan.alive_at_peak,
+    is_optimal: plan.is_optimal,
+    total_written: 0,
+    total_read: 0,
+    peak_storage: 0,
+  }
+}
+
+fn limited_step(step: Step) -> LimitedStep {
+  match step {
+    :run(node) => :run(node)
+    :release(value) => :release(value)
+  }
 }

@@ -1,0 +1,125 @@
+// Worked examples of planning with a memory limit.
+
+import ../lowmem {
+  EarlyNode, Graph, LimitError, LimitedPlan, NodeId, OrderError, plan_in_order_within,
+}
+
+fn as_added(graph: Graph) -> List<NodeId> { List.filled_by(graph.nodes.size, id => id) }
+
+fn kept(graph: Graph, limit: Int) -> LimitedPlan {
+  plan_in_order_within(graph, as_added(graph), limit)
+}
+
+fn totals(planned: LimitedPlan) -> (i128, i128, Int) {
+  (planned.total_written, planned.total_read, planned.peak_storage)
+}
+
+fn stamped_photo() -> Graph {
+  var graph = Graph.new()
+  photo = graph.add(48)
+  logo = graph.add(20)
+  small = graph.add(6, [photo], scratch_size: 30)
+  graph.request(graph.add(6, [logo, small]))
+  graph
+}
+
+test "a value waits in storage while a hungry node runs" {
+  planned = kept(stamped_photo(), 84)
+  expect planned.steps == [
+    :run(0),
+    :run(1),
+    :spill(1),
+    :run(2),
+    :release(0),
+    :load(1),
+    :run(3),
+    :release(1),
+    :release(2),
+  ]
+
+  expect planned.peak == 84 and planned.peak_step == 3 and planned.alive_at_peak == [0, 2]
+  expect totals(planned) == (20, 20, 20)
+}
+
+test "a limit below what one node needs is refused" {
+  (graph, limit) = (stamped_photo(), each(83, 0, Int.min_value()))
+  expect kept(graph, limit) fails LimitError { least_limit: 84, needed_by: :node(2) }
+}
+
+test "an invalid order is refused before the limit is" {
+  expect plan_in_order_within(stamped_photo(), [2, 0, 1, 3], 0) fails OrderError.too_early(
+    EarlyNode { node: 2, input: 0 }
+  )
+}
+
+test "an empty graph fits a limit of 0" {
+  planned = kept(Graph.new(), 0)
+  expect planned.steps.is_empty() and planned.peak == 0 and planned.peak_step is none
+  expect totals(planned) == (0, 0, 0)
+}
+
+// Each pair has a node with scratch space, and then one that reads node 0.
+fn interrupted_reads(size: Size, scratch_size: Size, pair_count: Size) -> Graph {
+  var graph = Graph.new()
+  source = graph.add(size)
+  for _ in 0..pair_count {
+    _ = graph.add(0, scratch_size: scratch_size)
+    _ = graph.add(0, [source])
+  }
+
+  graph
+}
+
+test "a value that has a stored copy is evicted, and not spilled again" {
+  planned = kept(interrupted_reads(10, scratch_size: 15, pair_count: 2), 15)
+  expect planned.steps == [
+    :run(0),
+    :spill(0),
+    :run(1),
+    :release(1),
+    :load(0),
+    :run(2),
+    :release(2),
+    :evict(0),
+    :run(3),
+    :release(3),
+    :load(0),
+    :run(4),
+    :release(0),
+    :release(4),
+  ]
+
+  expect planned.peak == 15 and planned.peak_step == 2 and planned.alive_at_peak == [1]
+  expect totals(planned) == (10, 20, 10)
+}
+
+test "the total that's read is exact when it's more than an Int holds" {
+  planned = kept(interrupted_reads(1 << 56, scratch_size: 1, pair_count: 200), 1 << 56)
+  expect planned.total_written == 1 << 56
+  expect "{planned.total_read}" == "14411518807585587200"
+}
+
+test "a limit can be more than the largest size" {
+  var graph = Graph.new()
+  values = List.filled_by(127, _ => graph.add(1 << 56))
+  _ = graph.add(0, values[..126])
+  _ = graph.add(0, values[126..])
+  least_limit = 126 << 56
+  expect totals(kept(graph, least_limit)).0 > 0 and totals(kept(graph, Int.max_value())).0 == 0
+  expect kept(graph, least_limit - 1) fails LimitError {
+    least_limit: 9079256848778919936,
+    needed_by: :node(127),
+  }
+}
+
+test "only the values that have to go are spilled" {
+  var graph = Graph.new()
+  small = graph.add(1)
+  large = graph.add(10)
+  _ = graph.add(0, scratch_size: 10)
+  _ = graph.add(0, [small])
+  _ = graph.add(0, [large])
+  expect totals(kept(graph, 20)) == (1, 1, 1)
+  expect totals(kept(graph, 11)) == (10, 10, 10)
+  expect totals(kept(graph, 10)) == (11, 11, 11)
+}
