@@ -43,13 +43,13 @@ pub fn random_order(jobs: [Job], seed: Int) -> List<Int> {
   order
 }
 
-fn ids(jobs: [Job]) -> List<Int> { List.filled_by(jobs.size, id => id) }
+pub fn ids(jobs: [Job]) -> List<Int> { List.filled_by(jobs.size, id => id) }
 
 fn ready_after(jobs: [Job], ran: [Int]) -> List<Int> {
   ids(jobs).filter(id => not ran.has(id) and jobs[id].inputs.all(input => ran.has(input)))
 }
 
-fn is_needed_after(jobs: [Job], ran: [Int], value: Int) -> Bool {
+pub fn is_needed_after(jobs: [Job], ran: [Int], value: Int) -> Bool {
   jobs[value].is_requested or ids(jobs).any(id => not ran.has(id) and jobs[id].inputs.has(value))
 }
 

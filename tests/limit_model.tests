@@ -1,0 +1,125 @@
+// A slow, plain model of the rules for a memory limit. Like model.tests, it shares no code with the
+// package.
+
+import ../lowmem { LimitError, LimitedPlan }
+import ./model { Job, ids, is_needed_after }
+
+fn size_of(jobs: [Job], values: [Int]) -> Int { values.sum(value => Int(jobs[value].size)) }
+
+fn requested(jobs: [Job]) -> List<Int> { ids(jobs).filter(id => jobs[id].is_requested) }
+
+// The memory that a node takes to run, if these values are in memory and the rest of its inputs are
+// loaded.
+fn memory_to_run(jobs: [Job], in_memory: [Int], id: Int) -> Int {
+  values = ids(jobs).filter(value => in_memory.has(value) or jobs[id].inputs.has(value))
+  size_of(jobs, values) + jobs[id].size + jobs[id].scratch
+}
+
+// The error for any limit that's too low.
+pub fn refusal(jobs: [Job]) -> LimitError {
+  needs = ids(jobs).map(id => memory_to_run(jobs, [], id))
+  least_limit = max(needs.max() else 0, size_of(jobs, requested(jobs)))
+  needed_by = needs.find(least_limit)
+  LimitError {
+    least_limit,
+    needed_by: if needed_by is some(id) { :node(id) } else { :requested_outputs },
+  }
+}
+
+pub type HandRule = needed_latest | smallest
+
+pub fn traffic_by_hand(jobs: [Job], order: [Int], limit: Int, rule: HandRule) -> Int {
+  var in_memory = List<Int>(), stored = List<Int>(), traffic = 0
+  for at, id in order {
+    while memory_to_run(jobs, in_memory, id) > limit {
+      choices = in_memory.filter(value => not jobs[id].inputs.has(value)).sorted()
+      choice = choices.min_by(value => match rule {
+        :needed_latest =>
+          -(order[at..].find_where(later => jobs[later].inputs.has(value)) else order.size)
+        :smallest => Int(jobs[value].size)
+      })
+
+      out = choice else panic("the limit can be met")
+      in_memory.retain(value => value != out)
+      if not stored.has(out) { traffic += jobs[out].size }
+      stored.push(out)
+    }
+
+    for input in jobs[id].inputs {
+      if not in_memory.has(input) { traffic += jobs[input].size }
+      in_memory.push_unique(input)
+    }
+
+    in_memory.push(id)
+    in_memory.retain(value => is_needed_after(jobs, order[..at + 1], value))
+  }
+
+  traffic + size_of(jobs, requested(jobs).filter(value => not in_memory.has(value)))
+}
+
+// Carries out the steps, and expects all that a plan promises about them. Returns the memory that's
+// in use at each step.
+pub fn expect_replays_within(jobs: [Job], plan: LimitedPlan, limit: Int) -> List<Int> {
+  var ran = List<Int>(), in_memory = List<Int>(), stored = List<Int>(), in_use = List<Int>()
+  var peak = 0, peak_step: Size? = none, alive_at_peak = List<Int>()
+  var written = List<Int>(), loaded = List<Int>(), peak_storage = 0
+  for at, step in plan.steps {
+    if step is not :release(_) {
+      expect (in_memory + stored).all(value => is_needed_after(jobs, ran, value))
+    }
+
+    var scratch = 0
+    match step {
+      :run(id) => {
+        expect not ran.has(id) and jobs[id].inputs.all(input => in_memory.has(input))
+        ran.push(id)
+        in_memory.push(id)
+        scratch = jobs[id].scratch
+      }
+      :release(value) => {
+        expect in_memory.has(value) and not is_needed_after(jobs, ran, value)
+        in_memory.retain(other => other != value)
+        stored.retain(other => other != value)
+      }
+      :spill(value) => {
+        expect in_memory.has(value)
+          and not written.has(value)
+          and plan.steps[at - 1] is not :load(_)
+        in_memory.retain(other => other != value)
+        stored.push(value)
+        written.push(value)
+      }
+      :evict(value) => {
+        expect in_memory.has(value) and stored.has(value) and plan.steps[at - 1] is not :load(_)
+        in_memory.retain(other => other != value)
+      }
+      :load(value) => {
+        expect stored.has(value) and not in_memory.has(value)
+        wanted = if plan.order.get(ran.size) is some(id) {
+          jobs[id].inputs
+        } else {
+          requested(jobs)
+        }
+
+        expect wanted.has(value)
+        in_memory.push(value)
+        loaded.push(value)
+      }
+    }
+
+    memory = size_of(jobs, in_memory) + scratch
+    expect memory <= limit
+    in_use.push(memory)
+    peak_storage = max(peak_storage, size_of(jobs, stored))
+    if peak_step is none or memory > peak {
+      (peak, peak_step, alive_at_peak) = (memory, at, in_memory.sorted())
+    }
+  }
+
+  expect ran.sorted() == ids(jobs) and ran == plan.order
+  expect in_memory.sorted() == requested(jobs) and stored.all(value => jobs[value].is_requested)
+  expect (plan.peak, plan.peak_step, plan.alive_at_peak) == (peak, peak_step, alive_at_peak)
+  expect plan.total_written == size_of(jobs, written) and plan.total_read == size_of(jobs, loaded)
+  expect plan.peak_storage == peak_storage
+  in_use
+}
