@@ -8,15 +8,43 @@ import ./plans { flagged }
 import ./value_queues { ValueQueue }
 
 // Which value to put out first.
-type Rule = needed_latest | smallest
+type Rule = needed_latest | smallest | largest_among(Set<Trip>)
+
+// A value's stay in storage, named by the position in the order of the use that it's loaded for.
+data Trip { value: NodeId, next_use: Size }
 
 // Plans a valid order, for a limit that can be met.
 pub fn fit(graph: Graph, order: [NodeId], limit: Int) -> LimitedPlan {
   uses = Uses.new(graph, order)
   lighter(
-    follow(graph, order, limit, uses, :needed_latest),
-    follow(graph, order, limit, uses, :smallest),
+    follow_without_waste(graph, order, limit, uses, :needed_latest),
+    follow_without_waste(graph, order, limit, uses, :smallest),
   )
+}
+
+// A rule can put out a small value, and then a larger one that would have been enough. So this
+// plans again, from just the trips that the rule made. Those are known to make room for every run,
+// so traffic can't rise. And since the largest go first, a run wouldn't fit with any one of them
+// kept.
+fn follow_without_waste(
+  graph: Graph,
+  order: [NodeId],
+  limit: Int,
+  uses: Uses,
+  rule: Rule,
+) -> LimitedPlan {
+  trips = trips_in(follow(graph, order, limit, uses, rule))
+  follow(graph, order, limit, uses, :largest_among(trips))
+}
+
+fn trips_in(plan: LimitedPlan) -> Set<Trip> {
+  var trips = Set<Trip>(), run_count: Size = 0
+  for step in plan.steps {
+    if step is :run(_) { run_count += 1 }
+    if step is :load(value) { trips.add(Trip { value, next_use: run_count }) }
+  }
+
+  trips
 }
 
 // The plan with less traffic, or the first if they tie.
@@ -35,7 +63,8 @@ fn follow(graph: Graph, order: [NodeId], limit: Int, uses: Uses, rule: Rule) -> 
     ledger.run(node)
     for value in inputs + [node] {
       if ledger.evaluation.is_needed(value) {
-        idle.add(value, rule.rank(graph.nodes[value].output_size, uses.next_after(value, at)))
+        trip = Trip { value, next_use: uses.next_after(value, at) }
+        idle.add(value, rule.rank(trip, graph.nodes[value].output_size))
       } else {
         ledger.release(value)
       }
@@ -57,10 +86,12 @@ fn load_missing(edit ledger: Ledger, values: [NodeId]) {
   }
 }
 
-fn Rule.rank(self, size: Size, next_use: Size) -> Int {
+// The lowest rank goes first.
+fn Rule.rank(self, trip: Trip, size: Size) -> Int {
   match self {
-    :needed_latest => -next_use
+    :needed_latest => -trip.next_use
     :smallest => size
+    :largest_among(trips) => if trips.has(trip) { -size } else { 1 }
   }
 }
 

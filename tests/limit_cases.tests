@@ -123,3 +123,15 @@ test "only the values that have to go are spilled" {
   expect totals(kept(graph, 11)) == (10, 10, 10)
   expect totals(kept(graph, 10)) == (11, 11, 11)
 }
+
+test "a value stays if putting out a larger one makes room enough" {
+  var graph = Graph.new()
+  small = graph.add(1)
+  large = graph.add(10)
+  _ = graph.add(0, scratch_size: 10)
+  _ = graph.add(0, [large])
+  _ = graph.add(0, [small])
+
+  // Both hand rules put out the small value first, and then the large one too.
+  expect totals(kept(graph, 11)) == (10, 10, 10)
+}

@@ -123,3 +123,17 @@ pub fn expect_replays_within(jobs: [Job], plan: LimitedPlan, limit: Int) -> List
   expect plan.peak_storage == peak_storage
   in_use
 }
+
+// `in_use` is the memory at each of the plan's steps.
+pub fn expect_no_needless_trip(jobs: [Job], plan: LimitedPlan, in_use: [Int], limit: Int) {
+  for from, step in plan.steps {
+    if step is :spill(value) | :evict(value) {
+      length = plan.steps[from..].find(:load(value)) else panic("what's put out is loaded again")
+
+      // Only runs and loads count, since the value could as well have gone after the others.
+      expect List.filled_by(length, i => from + i).any(at => {
+        plan.steps[at] is :run(_) | :load(_) and in_use[at] + jobs[value].size > limit
+      })
+    }
+  }
+}

@@ -1,7 +1,9 @@
 // Checks plans with a memory limit against the model, on random graphs.
 
 import ../lowmem { LimitError, plan_in_order, plan_in_order_within }
-import ./limit_model { HandRule, expect_replays_within, refusal, traffic_by_hand }
+import ./limit_model {
+  HandRule, expect_no_needless_trip, expect_replays_within, refusal, traffic_by_hand,
+}
 import ./model { Job, graph_of, random_jobs, random_order }
 
 // With few requests, there's more between the least limit and the peak.
@@ -19,14 +21,14 @@ fn limits_up_to(jobs: [Job], peak: Int) -> List<Int> {
   limits
 }
 
-test "a kept order replays within the limit, and moves no more than by either hand rule" {
+test "a kept order fits the limit with no needless trip, and no more traffic than by hand" {
   for seed in 0..500 {
     jobs = jobs_for(seed)
     (graph, order) = (graph_of(jobs), random_order(jobs, seed))
     for limit in limits_up_to(jobs, plan_in_order(graph, order).peak) {
       planned = plan_in_order_within(graph, order, limit)
       expect planned.order == order and not planned.is_optimal
-      _ = expect_replays_within(jobs, planned, limit)
+      expect_no_needless_trip(jobs, planned, expect_replays_within(jobs, planned, limit), limit)
       for rule in HandRule.all {
         expect planned.traffic() <= traffic_by_hand(jobs, order, limit, rule)
       }
