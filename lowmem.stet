@@ -13,11 +13,11 @@ import ./src/limited_plans { unmoved }
 import ./src/limits { check_limit }
 import ./src/memory { peak_of }
 import ./src/optimality { no_order_below }
-import ./src/orders { is_first_mistake, is_valid_order, order_as_added }
+import ./src/orders { check_order, is_first_mistake, is_valid_order, order_as_added }
 import ./src/plans
 import ./src/replays { loses_nothing, replays_as_reported }
 import ./src/searches { Search }
-import ./src/spilling { fit }
+import ./src/spilling { fit, lighter }
 
 pub type Graph = graphs.Graph
 pub type GraphError = graphs.GraphError
@@ -85,8 +85,32 @@ pub fn plan_in_order(graph: Graph, order: [NodeId]) -> Plan fails OrderError use
   plans.schedule(graph, order)
 }
 
-// Like `plan_in_order`, but moves values to storage and back if that's what it takes to keep memory
-// within the limit.
+// Like `plan`, but moves values to storage and back if that's what it takes to keep memory within
+// the limit.
+pub fn plan_within(graph: Graph, limit: Int, budget: Size = default_budget) -> LimitedPlan
+    fails LimitError uses nothing {
+  check_limit(graph, limit)
+  unlimited = plan(graph, budget)
+  if unlimited.peak <= limit { return unmoved(unlimited) }
+  fit_lightest(graph, order_as_added(graph), unlimited.order, limit)
+}
+
+// Like `improve`, within a limit. If values have to be moved, it keeps your order unless it finds
+// one with less traffic.
+pub fn improve_within(
+  graph: Graph,
+  order: [NodeId],
+  limit: Int,
+  budget: Size = default_budget,
+) -> LimitedPlan fails OrderError | LimitError uses nothing {
+  check_order(graph, order)
+  check_limit(graph, limit)
+  unlimited = improve(graph, order, budget)
+  if unlimited.peak <= limit { return unmoved(unlimited) }
+  fit_lightest(graph, order, unlimited.order, limit)
+}
+
+// Like `plan_in_order`, within a limit.
 pub fn plan_in_order_within(graph: Graph, order: [NodeId], limit: Int) -> LimitedPlan
     fails OrderError | LimitError uses nothing {
   unlimited = plan_in_order(graph, order)
@@ -193,4 +217,14 @@ fn schedule_proposal(graph: Graph, order: [NodeId]) -> Plan {
   proved require is_valid_order(graph, order)
 
   plans.schedule(graph, order) catch _ { never }
+}
+
+// Tries the preferred order, the order as added and the one with the lowest peak. A tie in traffic
+// goes to the earlier of those.
+fn fit_lightest(graph: Graph, preferred: [NodeId], lowest: [NodeId], limit: Int) -> LimitedPlan {
+  as_added = order_as_added(graph)
+  var best = fit(graph, preferred, limit)
+  if as_added != preferred { best = lighter(best, fit(graph, as_added, limit)) }
+  if lowest != preferred and lowest != as_added { best = lighter(best, fit(graph, lowest, limit)) }
+  best
 }

@@ -1,7 +1,8 @@
 // Worked examples of planning with a memory limit.
 
 import ../lowmem {
-  EarlyNode, Graph, LimitError, LimitedPlan, NodeId, OrderError, plan_in_order_within,
+  EarlyNode, Graph, LimitError, LimitedPlan, NodeId, OrderError, default_budget, improve_within,
+  plan, plan_in_order_within, plan_within,
 }
 
 fn as_added(graph: Graph) -> List<NodeId> { List.filled_by(graph.nodes.size, id => id) }
@@ -21,6 +22,14 @@ fn stamped_photo() -> Graph {
   small = graph.add(6, [photo], scratch_size: 30)
   graph.request(graph.add(6, [logo, small]))
   graph
+}
+
+test "nothing is moved if another order fits" {
+  graph = stamped_photo()
+  planned = plan_within(graph, 84)
+  expect planned.order == [0, 2, 1, 3] and planned.peak == 84 and planned.is_optimal
+  expect totals(planned) == (0, 0, 0)
+  expect improve_within(graph, [0, 1, 2, 3], 84) == planned
 }
 
 test "a value waits in storage while a hungry node runs" {
@@ -44,6 +53,11 @@ test "a value waits in storage while a hungry node runs" {
 test "a limit below what one node needs is refused" {
   (graph, limit) = (stamped_photo(), each(83, 0, Int.min_value()))
   expect kept(graph, limit) fails LimitError { least_limit: 84, needed_by: :node(2) }
+  expect plan_within(graph, limit) fails LimitError { least_limit: 84, needed_by: :node(2) }
+  expect improve_within(graph, [0, 1, 2, 3], limit) fails LimitError {
+    least_limit: 84,
+    needed_by: :node(2),
+  }
 }
 
 test "an invalid order is refused before the limit is" {
@@ -53,7 +67,8 @@ test "an invalid order is refused before the limit is" {
 }
 
 test "an empty graph fits a limit of 0" {
-  planned = kept(Graph.new(), 0)
+  graph = Graph.new()
+  planned = each(kept(graph, 0), plan_within(graph, 0), improve_within(graph, [], 0))
   expect planned.steps.is_empty() and planned.peak == 0 and planned.peak_step is none
   expect totals(planned) == (0, 0, 0)
 }
@@ -134,4 +149,36 @@ test "a value stays if putting out a larger one makes room enough" {
 
   // Both hand rules put out the small value first, and then the large one too.
   expect totals(kept(graph, 11)) == (10, 10, 10)
+}
+
+test "a requested output can be spilled, and is loaded at the end" {
+  var graph = Graph.new()
+  for _ in 0..2 { graph.request(graph.add(10, scratch_size: 5)) }
+
+  planned = plan_within(graph, 20)
+  expect planned.steps == [:run(0), :spill(0), :run(1), :load(0)]
+  expect planned.peak == 20 and planned.peak_step == 3 and planned.alive_at_peak == [0, 1]
+  expect not planned.is_optimal
+  expect improve_within(graph, [1, 0], 20).steps == [:run(1), :spill(1), :run(0), :load(1)]
+  expect plan_within(graph, 19) fails LimitError { least_limit: 20, needed_by: :requested_outputs }
+}
+
+// The second half of the nodes read the first half's outputs, in reverse.
+fn training_run() -> Graph {
+  var graph = Graph.new(), last = graph.add(10)
+  for id in 1..100 {
+    last = graph.add(10, if id > 50 { [last, 99 - id] } else { [last] })
+  }
+
+  graph.request(last)
+  graph
+}
+
+test "a training run stores its earliest values, whatever the budget" {
+  graph = training_run()
+  expect plan(graph).peak == 510
+
+  planned = plan_within(graph, 100, budget: each(0, default_budget))
+  expect planned.peak == 100 and totals(planned) == (410, 410, 410)
+  expect plan_within(graph, 29) fails LimitError { least_limit: 30, needed_by: :node(51) }
 }

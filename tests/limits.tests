@@ -1,10 +1,13 @@
 // Checks plans with a memory limit against the model, on random graphs.
 
-import ../lowmem { LimitError, plan_in_order, plan_in_order_within }
+import ../lowmem {
+  Graph, LimitError, LimitedPlan, Plan, improve, improve_within, plan, plan_in_order,
+  plan_in_order_within, plan_within,
+}
 import ./limit_model {
   HandRule, expect_no_needless_trip, expect_replays_within, refusal, traffic_by_hand,
 }
-import ./model { Job, graph_of, random_jobs, random_order }
+import ./model { Job, graph_of, ids, random_jobs, random_order }
 
 // With few requests, there's more between the least limit and the peak.
 fn jobs_for(seed: Int) -> List<Job> {
@@ -44,5 +47,53 @@ test "a limit that's too low is refused, with the least that would work" {
     _ = expect_replays_within(jobs, plan_in_order_within(graph, order, least), least)
     expect plan_in_order_within(graph, order, least - 1) fails LimitError(error)
       and error == expected
+  }
+}
+
+fn expect_unmoved(limited: LimitedPlan, unlimited: Plan) {
+  expect "{limited.steps}" == "{unlimited.steps}" and limited.order == unlimited.order
+  expect (limited.peak, limited.peak_step) == (unlimited.peak, unlimited.peak_step)
+  expect limited.alive_at_peak == unlimited.alive_at_peak
+  expect limited.is_optimal == unlimited.is_optimal
+  expect limited.traffic() == 0 and limited.peak_storage == 0
+}
+
+test "a plan that fits without the limit is returned as it is" {
+  budget = each(0, 10_000)
+  for seed in 0..300 {
+    jobs = jobs_for(seed)
+    (graph, order) = (graph_of(jobs), random_order(jobs, seed))
+    planned = plan(graph, budget)
+    expect_unmoved(plan_within(graph, planned.peak, budget), planned)
+    improved = improve(graph, order, budget)
+    expect_unmoved(improve_within(graph, order, improved.peak, budget), improved)
+    kept = plan_in_order(graph, order)
+    expect_unmoved(plan_in_order_within(graph, order, kept.peak), kept)
+  }
+}
+
+// The plan with the least traffic, and the earliest of those.
+fn lightest_kept(graph: Graph, orders: [List<Int>], limit: Int) -> LimitedPlan? {
+  orders.map(order => plan_in_order_within(graph, order, limit)).min_by(kept => kept.traffic())
+}
+
+test "a chosen order has the least traffic of mine, the one as added and the one without a limit" {
+  budget = each(0, 10_000)
+  for seed in 0..500 {
+    jobs = jobs_for(seed)
+    (graph, order) = (graph_of(jobs), random_order(jobs, seed))
+    (planned, improved) = (plan(graph, budget), improve(graph, order, budget))
+    for limit in limits_up_to(jobs, min(planned.peak, improved.peak)) {
+      if limit < planned.peak {
+        expect plan_within(graph, limit, budget)
+          == lightest_kept(graph, [ids(jobs), planned.order], limit)
+      }
+
+      if limit < improved.peak {
+        chosen = improve_within(graph, order, limit, budget)
+        expect chosen == lightest_kept(graph, [order, ids(jobs), improved.order], limit)
+        expect_no_needless_trip(jobs, chosen, expect_replays_within(jobs, chosen, limit), limit)
+      }
+    }
   }
 }
