@@ -36,6 +36,17 @@ fn report(shape: Shape, count: Size) {
   time = Clock.monotonic() - start
   verdict = if plan.is_optimal { ", optimal" } else { "" }
   Console.print("{shape.name} of {count}: {as_added.peak} -> {plan.peak}{verdict}, in {time}")
+  report_within(graph)
+}
+
+// The least limit is the one that moves most.
+fn report_within(graph: Graph) {
+  var limit = 0
+  _ = lowmem.plan_within(graph, limit) catch error { limit = error.least_limit }
+  start = Clock.monotonic()
+  plan = lowmem.plan_within(graph, limit)
+  time = Clock.monotonic() - start
+  Console.print("  within {limit}: traffic {plan.traffic()}, in {time}")
 }
 
 fn main() -> u8 {

@@ -1,5 +1,6 @@
 // Plans graphs that are deep enough to overflow a recursion, or wide enough to show up quadratic
-// work, and two that the search can only leave by running out of budget.
+// work, two that the search can only leave by running out of budget, and three that only fit a
+// limit with most of their values in storage.
 
 import lowmem { Graph, default_budget }
 import tasks
@@ -56,9 +57,62 @@ fn check_memory(shape: Str, graph: Graph) {
   if plan.peak != 300_000 or plan.is_optimal { fail WrongPlan { shape } }
 }
 
+// No other order would move less, so all three ways of planning have to agree.
+fn check_within(shape: Str, graph: Graph, limit: Int, written: Int, total_read: Int) {
+  order = List.filled_by(graph.nodes.size, id => id)
+  plans = [
+    lowmem.plan_within(graph, limit),
+    lowmem.improve_within(graph, order, limit),
+    lowmem.plan_in_order_within(graph, order, limit),
+  ]
+
+  for plan in plans {
+    Console.print("{shape}: peak {plan.peak}, wrote {plan.total_written}, read {plan.total_read}")
+    if plan.peak != limit or plan.total_written != written or plan.total_read != total_read {
+      fail WrongPlan { shape }
+    }
+  }
+}
+
+// The second half of the nodes read the first half's outputs, in reverse.
+fn training_run() -> Graph {
+  var graph = Graph.new(), last = graph.add(10)
+  for id in 1..100_000 {
+    last = graph.add(10, if id > 50_000 { [last, 99_999 - id] } else { [last] })
+  }
+
+  graph.request(last)
+  graph
+}
+
+// Every output is requested, and then a node that comes after them all needs all the memory.
+fn requests() -> Graph {
+  var graph = Graph.new()
+  outputs = List.filled_by(100_000, _ => graph.add(1))
+  for output in outputs { graph.request(output) }
+  _ = graph.add(0, [graph.add(0, outputs)], scratch_size: 100_000)
+  graph
+}
+
+// A chain whose nodes take turns at reading two values, with room for only one of them.
+fn seesaw() -> Graph {
+  var graph = Graph.new()
+  first = graph.add(10)
+  second = graph.add(10, [graph.add(0, [first])])
+  var last = second
+  for turn in 0..100_000 {
+    last = graph.add(0, if turn % 2 == 0 { [last, second] } else { [last, first] })
+  }
+
+  graph
+}
+
 fn main() {
   check("chain", chain(), peak: 2, is_optimal: true)
   check("fan", fan(), peak: 3 * node_count / 2 + 1, is_optimal: true)
   check("tree", tree(), peak: 18, is_optimal: false)
   check_memory("crowd", crowd())
+  check_within("training", training_run(), limit: 100, written: 499_910, total_read: 499_910)
+  check_within("requests", requests(), limit: 100_000, written: 100_000, total_read: 100_000)
+  check_within("seesaw", seesaw(), limit: 10, written: 20, total_read: 999_990)
 }
