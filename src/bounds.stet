@@ -4,7 +4,7 @@
 part proofs/bounds
 
 import ./graphs { Graph, Node, NodeId }
-import ./memory { alive, flags_of, peak_of }
+import ./memory { alive, flags_of, memory_alone, peak_of, requested_size }
 import ./optimality { no_order_below, peak_covers_each_run }
 import ./orders { is_valid_order }
 

@@ -74,3 +74,17 @@ pub spec fn peak_of(graph: Graph, order: [NodeId]) -> Int {
   earlier = order[..order.size - 1]
   max(peak_of(graph, earlier), memory_to_run(graph, flags_of(graph, earlier), last))
 }
+
+// A node's inputs, output and scratch space together.
+pub spec fn memory_alone(graph: Graph, id: NodeId) -> Int {
+  require graph.is_node(id)
+
+  node = graph.nodes[id]
+  node.inputs.sum(input => Int(graph.nodes[input].output_size))
+    + node.output_size
+    + node.scratch_size
+}
+
+pub spec fn requested_size(graph: Graph) -> Int {
+  graph.nodes.sum(node => if node.is_requested { Int(node.output_size) } else { 0 })
+}

@@ -1,14 +1,5 @@
 part of bounds
 
-spec fn memory_alone(graph: Graph, id: NodeId) -> Int {
-  require graph.is_node(id)
-
-  node = graph.nodes[id]
-  node.inputs.sum(input => Int(graph.nodes[input].output_size))
-    + node.output_size
-    + node.scratch_size
-}
-
 proof fn run_needs_its_inputs(graph: Graph, done: [Bool], node: NodeId) {
   require done.size == graph.nodes.size and memory.is_ready(graph, done, node)
   claim memory.memory_to_run(graph, done, node) >= memory_alone(graph, node)
@@ -32,10 +23,6 @@ proof fn every_order_runs(graph: Graph, node: NodeId) {
       run_needs_its_inputs(graph, flags_of(graph, order[..at]), node)
     }
   }
-}
-
-spec fn requested_size(graph: Graph) -> Int {
-  graph.nodes.sum(node => node.output_size - unrequested_size(node))
 }
 
 spec fn memory_as_last(graph: Graph, id: NodeId) -> Int {
