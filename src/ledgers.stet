@@ -3,12 +3,15 @@
 import ./evaluations { Evaluation }
 import ./graphs { Graph, NodeId }
 import ./limited_plans { LimitedPlan, LimitedStep }
+import ./limited_replays { Replay, after_release, after_run, node_of, replay, reports }
+import ./memory { is_ready, size_fits }
 import ./plans { flagged }
+import ./replays { lists }
 import ./value_sets { ValueSet }
 
 pub type Ledger {
   pub readonly evaluation: Evaluation,
-  order: List<NodeId>,
+  pub readonly order: List<NodeId>,
   steps: List<LimitedStep>,
   pub readonly memory: ValueSet,
   pub readonly storage: ValueSet,
@@ -18,8 +21,39 @@ pub type Ledger {
   total_read: i128,
   peak_storage: Int,
 }
+  claim @memory.graph == @evaluation.graph and @storage.graph == @evaluation.graph
+  claim every step in @steps { @evaluation.graph.is_node(node_of(step)) }
+  claim replay(@evaluation.graph, @steps) == @state()
+  // So the totals can't overflow.
+  claim 0 <= @total_written
+    and 0 <= @total_read
+    and @total_written + @total_read <= @steps.size * (1 << 56)
+
+// The steps so far are sound, and a replay of them gets to here.
+pub spec fn Ledger.state(self) -> Replay {
+  Replay {
+    done: @evaluation.state(),
+    in_memory: @memory.flags,
+    in_storage: @storage.flags,
+    order: @order,
+    is_sound: true,
+    peak: @peak,
+    peak_step: if @peak_step is some(at) { Int(at) } else { -1 },
+    total_written: @total_written,
+    total_read: @total_read,
+    peak_storage: @peak_storage,
+  }
+}
+
+pub spec fn Ledger.has_same_runs_as(self, other: Ledger) -> Bool {
+  @evaluation.graph == other.evaluation.graph
+    and @evaluation.state() == other.evaluation.state()
+    and @order == other.order
+}
 
 pub fn Ledger.new(graph: Graph) -> Ledger {
+  claim result.evaluation.graph == graph and result.state() == replay(graph, [])
+
   Ledger {
     evaluation: Evaluation.new(graph),
     order: [],
@@ -35,6 +69,17 @@ pub fn Ledger.new(graph: Graph) -> Ledger {
 }
 
 pub fn Ledger.run(edit self, node: NodeId) {
+  spec graph = old @evaluation.graph
+  proved require is_ready(graph, @evaluation.state(), node)
+  proved require after_run(graph, @state(), node, 0).is_sound
+  claim @evaluation.graph == old @evaluation.graph
+  claim @evaluation.state() == (old @evaluation).state().with_item_at(node, true)
+  claim @order == old @order + [node]
+  claim @memory.flags == (old @memory.flags).with_item_at(node, true)
+    and @storage.flags == old @storage.flags
+  claim @peak <= max(old @peak, @memory.total_size + graph.nodes[node].scratch_size)
+
+  proof size_fits(graph, @memory.flags.with_item_at(node, true))
   @evaluation.run(node)
   @order.push(node)
   @memory.add(node)
@@ -44,6 +89,12 @@ pub fn Ledger.run(edit self, node: NodeId) {
 }
 
 pub fn Ledger.release(edit self, value: NodeId) {
+  spec graph = old @evaluation.graph
+  proved require graph.is_node(value) and after_release(graph, @state(), value).is_sound
+  claim @has_same_runs_as(old self) and @peak == old @peak
+  claim @memory.flags == (old @memory.flags).with_item_at(value, false)
+  claim @storage.flags == (old @storage.flags).with_item_at(value, false)
+
   @memory.remove(value)
   @storage.remove(value)
   @steps.push(:release(value))
@@ -51,6 +102,11 @@ pub fn Ledger.release(edit self, value: NodeId) {
 
 // Frees a value's memory, and writes it to storage first unless it's there already.
 pub fn Ledger.put_out(edit self, value: NodeId) {
+  proved require @evaluation.graph.is_node(value) and @memory.flags[value]
+  claim @has_same_runs_as(old self) and @peak == old @peak
+  claim @memory.flags == (old @memory.flags).with_item_at(value, false)
+  claim @storage.flags == (old @storage.flags).with_item_at(value, true)
+
   @memory.remove(value)
   if @storage.flags[value] {
     @steps.push(:evict(value))
@@ -63,6 +119,13 @@ pub fn Ledger.put_out(edit self, value: NodeId) {
 }
 
 pub fn Ledger.load(edit self, value: NodeId) {
+  proved require @evaluation.graph.is_node(value)
+    and @storage.flags[value]
+    and not @memory.flags[value]
+  claim @has_same_runs_as(old self) and @peak <= max(old @peak, @memory.total_size)
+  claim @memory.flags == (old @memory.flags).with_item_at(value, true)
+    and @storage.flags == old @storage.flags
+
   @memory.add(value)
   @total_read += @evaluation.graph.nodes[value].output_size
   in_use = @memory.total_size
@@ -71,6 +134,10 @@ pub fn Ledger.load(edit self, value: NodeId) {
 }
 
 pub fn Ledger.into_plan(take self) -> LimitedPlan {
+  spec graph = old @evaluation.graph
+  claim replay(graph, result.steps) == (old self).state() and reports(graph, result)
+  claim not result.is_optimal
+
   alive_at_peak = if @peak_step is some(at) {
     in_memory_after(@evaluation.graph, @steps[..at + 1])
   } else {
@@ -91,8 +158,13 @@ pub fn Ledger.into_plan(take self) -> LimitedPlan {
 }
 
 fn in_memory_after(graph: Graph, steps: [LimitedStep]) -> List<NodeId> {
+  proved require every step in steps { graph.is_node(node_of(step)) }
+  claim lists(result, replay(graph, steps).in_memory)
+
   var in_memory = List.filled(graph.nodes.size, false)
-  for step in steps {
+  for at, step in steps {
+    invariant in_memory == replay(graph, steps[..at]).in_memory
+
     match step {
       :run(value) | :load(value) => in_memory[value] = true
       :release(value) | :spill(value) | :evict(value) => in_memory[value] = false
