@@ -10,7 +10,7 @@ import ./src/depth_first { depth_first_order }
 import ./src/graphs
 import ./src/greedy { Preference, greedy_order }
 import ./src/limited_plans { unmoved }
-import ./src/limits { check_limit }
+import ./src/limits { check_limit, is_enough }
 import ./src/memory { peak_of }
 import ./src/optimality { no_order_below }
 import ./src/orders { check_order, is_first_mistake, is_valid_order, order_as_added }
@@ -31,6 +31,7 @@ pub type LimitedPlan = limited_plans.LimitedPlan
 pub type LimitedStep = limited_plans.LimitedStep
 pub type LimitError = limits.LimitError
 pub type Need = limits.Need
+pub type Total = limited_plans.Total
 
 claim never uses Search.find_order except [search_below]
 
@@ -222,6 +223,9 @@ fn schedule_proposal(graph: Graph, order: [NodeId]) -> Plan {
 // Tries the preferred order, the order as added and the one with the lowest peak. A tie in traffic
 // goes to the earlier of those.
 fn fit_lightest(graph: Graph, preferred: [NodeId], lowest: [NodeId], limit: Int) -> LimitedPlan {
+  proved require is_valid_order(graph, preferred) and is_valid_order(graph, lowest)
+  proved require is_enough(graph, limit)
+
   as_added = order_as_added(graph)
   var best = fit(graph, preferred, limit)
   if as_added != preferred { best = lighter(best, fit(graph, as_added, limit)) }

@@ -15,6 +15,10 @@ pub type LimitedStep =
   // Frees the memory of a value that already has a stored copy.
   | evict(NodeId)
 
+// A total of sizes. A value can be loaded many times, so it may be more than an Int holds. No list
+// of steps is long enough to pass this bound.
+pub type Total = i128 where 0 <= it <= 1 << 112
+
 pub data LimitedPlan {
   // The nodes, in the order that the steps run them.
   order: List<NodeId>,
@@ -28,10 +32,9 @@ pub data LimitedPlan {
   alive_at_peak: List<NodeId>,
   // Whether nothing is moved, and a completed search has shown that no order has a lower peak.
   is_optimal: Bool,
-  // The sizes of all the spills, and of all the loads. A value can be loaded many times, so these
-  // are wider than an Int.
-  total_written: i128,
-  total_read: i128,
+  // The sizes of all the spills, and of all the loads.
+  total_written: Total,
+  total_read: Total,
   // The most storage that's in use at once.
   peak_storage: Int,
 }

@@ -4,6 +4,10 @@ import ./bounds { need_of_node }
 import ./graphs { Graph, NodeId }
 import ./ledgers { Ledger }
 import ./limited_plans { LimitedPlan }
+import ./limited_replays { holds_what_is_needed, is_finished, replays_as_reported }
+import ./limits { is_enough }
+import ./memory
+import ./orders { is_valid_order }
 import ./plans { flagged }
 import ./value_queues { ValueQueue }
 
@@ -13,8 +17,18 @@ type Rule = needed_latest | smallest | largest_among(Set<Trip>)
 // A value's stay in storage, named by the position in the order of the use that it's loaded for.
 data Trip { value: NodeId, next_use: Size }
 
-// Plans a valid order, for a limit that can be met.
+pub spec fn is_fitted(graph: Graph, order: [NodeId], limit: Int, plan: LimitedPlan) -> Bool {
+  replays_as_reported(graph, plan)
+    and plan.order == order
+    and plan.peak <= limit
+    and not plan.is_optimal
+}
+
 pub fn fit(graph: Graph, order: [NodeId], limit: Int) -> LimitedPlan {
+  proved require is_valid_order(graph, order) and is_enough(graph, limit)
+  claim is_fitted(graph, order, limit, result)
+  claim terminates
+
   uses = Uses.new(graph, order)
   lighter(
     follow_without_waste(graph, order, limit, uses, :needed_latest),
@@ -33,6 +47,10 @@ fn follow_without_waste(
   uses: Uses,
   rule: Rule,
 ) -> LimitedPlan {
+  proved require is_valid_order(graph, order) and is_enough(graph, limit)
+  proved require uses.positions.size == graph.nodes.size
+  claim is_fitted(graph, order, limit, result)
+
   trips = trips_in(follow(graph, order, limit, uses, rule))
   follow(graph, order, limit, uses, :largest_among(trips))
 }
@@ -53,15 +71,44 @@ pub fn lighter(take first: LimitedPlan, take second: LimitedPlan) -> LimitedPlan
 }
 
 fn follow(graph: Graph, order: [NodeId], limit: Int, uses: Uses, rule: Rule) -> LimitedPlan {
+  proved require is_valid_order(graph, order) and is_enough(graph, limit)
+  proved require uses.positions.size == graph.nodes.size
+  claim is_fitted(graph, order, limit, result)
+
   // Between two runs, the idle values are all those in memory.
   var ledger = Ledger.new(graph), idle = ValueQueue.new(graph)
   for at, node in order {
-    inputs = graph.nodes[node].inputs
-    for input in inputs { idle.remove(input) }
-    make_room(edit ledger, edit idle, limit - need_of_node(graph, node))
-    load_missing(edit ledger, inputs)
+    spec done = ledger.evaluation.state()
+
+    invariant ledger.evaluation.graph == graph and idle.values.graph == graph
+    invariant ledger.order == order[..at] and done == memory.flags_of(graph, order[..at])
+    invariant holds_what_is_needed(graph, ledger.state())
+    invariant idle.values.flags == ledger.memory.flags and ledger.peak <= limit
+
+    prove memory.is_ready(graph, done, node)
+    prove done.with_item_at(node, true) == memory.flags_of(graph, order[..at + 1])
+    prepare(edit ledger, edit idle, node, limit)
+    proof memory.size_with_flag(graph, ledger.memory.flags, node, true)
     ledger.run(node)
-    for value in inputs + [node] {
+
+    // Only these values can have stopped being needed.
+    touched = graph.nodes[node].inputs + [node]
+    proof memory.only_inputs_stop_being_needed(graph, done, node)
+    spec ran = ledger
+    for index, value in touched {
+      invariant ledger.has_same_runs_as(ran)
+        and ledger.peak == ran.peak
+        and idle.values.graph == graph
+      invariant every other in 0..graph.nodes.size {
+        if touched[index..].has(other) {
+          ledger.memory.flags[other] and not idle.values.flags[other]
+        } else {
+          idle.values.flags[other] == ledger.memory.flags[other]
+            and (ledger.memory.flags[other] or ledger.storage.flags[other])
+              == memory.alive(graph, ran.evaluation.state())[other]
+        }
+      }
+
       if ledger.evaluation.is_needed(value) {
         trip = Trip { value, next_use: uses.next_after(value, at) }
         idle.add(value, rule.rank(trip, graph.nodes[value].output_size))
@@ -71,19 +118,104 @@ fn follow(graph: Graph, order: [NodeId], limit: Int, uses: Uses, rule: Rule) -> 
     }
   }
 
-  load_missing(edit ledger, flagged(graph.nodes.map(node => node.is_requested)))
+  load_requests(edit ledger)
   ledger.into_plan()
 }
 
-// Puts out idle values, until those that are left fit in the room that the next run leaves them.
-fn make_room(edit ledger: Ledger, edit idle: ValueQueue, room: Int) {
-  while idle.values.total_size > room and idle.pop() is some(value) { ledger.put_out(value) }
+// Makes room for a node to run, and brings its inputs into memory.
+fn prepare(edit ledger: Ledger, edit idle: ValueQueue, node: NodeId, limit: Int) {
+  spec graph = old ledger.evaluation.graph
+  proved require idle.values.graph == graph and idle.values.flags == ledger.memory.flags
+  proved require memory.is_ready(graph, ledger.evaluation.state(), node)
+  proved require holds_what_is_needed(graph, ledger.state())
+    and memory.memory_alone(graph, node) <= limit
+  claim ledger.has_same_runs_as(old ledger) and idle.values.graph == graph
+  claim holds_what_is_needed(graph, ledger.state()) and ledger.peak <= max(old ledger.peak, limit)
+  claim ledger.memory.total_size + graph.nodes[node].output_size + graph.nodes[node].scratch_size
+    <= limit
+  claim every value in 0..graph.nodes.size {
+    if graph.nodes[node].inputs.has(value) {
+      ledger.memory.flags[value] and not idle.values.flags[value]
+    } else {
+      ledger.memory.flags[value] == idle.values.flags[value]
+    }
+  }
+
+  inputs = ledger.evaluation.graph.nodes[node].inputs
+  for at, input in inputs {
+    invariant idle.values.graph == graph
+    invariant every value in 0..graph.nodes.size {
+      idle.values.flags[value] == (ledger.memory.flags[value] and not inputs[..at].has(value))
+    }
+
+    idle.remove(input)
+  }
+
+  room = limit - need_of_node(ledger.evaluation.graph, node)
+  while idle.values.total_size > room and idle.pop() is some(value) {
+    invariant ledger.has_same_runs_as(old ledger) and ledger.peak == old ledger.peak
+    invariant holds_what_is_needed(graph, ledger.state()) and idle.values.graph == graph
+    invariant every other in 0..graph.nodes.size {
+      idle.values.flags[other] == (ledger.memory.flags[other] and not inputs.has(other))
+    }
+
+    decreases idle.values.flags.count(flag => flag)
+
+    ledger.put_out(value)
+  }
+
+  proof if every flag in idle.values.flags { not flag } {
+    memory.size_of_nothing(graph, idle.values.flags)
+  }
+
+  prove every input in inputs { memory.alive(graph, ledger.evaluation.state())[input] } by {
+    prove graph.nodes[input].consumers.has(node)
+  }
+
+  prove idle.values.total_size <= room
+  load_missing(edit ledger, inputs)
+  prove every input in inputs { ledger.memory.flags[input] and not idle.values.flags[input] }
+  prove memory.size_among(graph, inputs, idle.values.flags) == 0
+  prove memory.size_among(graph, inputs, ledger.memory.flags)
+    == inputs.sum(input => Int(graph.nodes[input].output_size))
+  proof memory.size_differs_among(graph, ledger.memory.flags, idle.values.flags, inputs)
+}
+
+fn load_requests(edit ledger: Ledger) {
+  spec graph = old ledger.evaluation.graph
+  proved require holds_what_is_needed(graph, ledger.state())
+  proved require every flag in ledger.evaluation.state() { flag }
+  claim ledger.has_same_runs_as(old ledger) and is_finished(graph, ledger.state())
+  claim ledger.peak <= max(old ledger.peak, memory.requested_size(graph))
+
+  load_missing(edit ledger, flagged(ledger.evaluation.graph.nodes.map(node => node.is_requested)))
+  prove ledger.memory.flags == memory.alive(graph, ledger.evaluation.state())
+  proof memory.held_at_the_end(graph, ledger.evaluation.state())
 }
 
 fn load_missing(edit ledger: Ledger, values: [NodeId]) {
-  for value in values {
+  spec graph = old ledger.evaluation.graph
+  proved require every value in values {
+    graph.is_node(value) and (ledger.memory.flags[value] or ledger.storage.flags[value])
+  }
+
+  claim has_loaded(old ledger, ledger, values)
+
+  for at, value in values {
+    invariant has_loaded(old ledger, ledger, values[..at])
+
+    proof memory.size_with_flag(graph, ledger.memory.flags, value, true)
     if not ledger.memory.flags[value] { ledger.load(value) }
   }
+}
+
+spec fn has_loaded(before: Ledger, after: Ledger, values: [NodeId]) -> Bool {
+  after.has_same_runs_as(before)
+    and after.storage.flags == before.storage.flags
+    and after.peak <= max(before.peak, after.memory.total_size)
+    and every value, flag in before.memory.flags {
+      after.memory.flags[value] == (flag or values.has(value))
+    }
 }
 
 // The lowest rank goes first.
@@ -99,6 +231,9 @@ fn Rule.rank(self, trip: Trip, size: Size) -> Int {
 type Uses { positions: List<List<Size>> }
 
 fn Uses.new(graph: Graph, order: [NodeId]) -> Uses {
+  proved require is_valid_order(graph, order)
+  claim result.positions.size == graph.nodes.size
+
   var positions = List.filled(graph.nodes.size, List<Size>())
   for at, node in order {
     for input in graph.nodes[node].inputs { positions[input].push(at) }
@@ -109,6 +244,8 @@ fn Uses.new(graph: Graph, order: [NodeId]) -> Uses {
 
 // After its last reader, a value's next use is the end of the order.
 fn Uses.next_after(self, value: NodeId, at: Size) -> Size {
+  proved require 0 <= value < @positions.size
+
   readers = @positions[value]
   readers.get(readers.partition_point(position => position <= at)) else @positions.size
 }

@@ -1,6 +1,7 @@
 // The values that could be put out of memory, lowest rank first. Ties go to the lowest id.
 
 import ./graphs { Graph, NodeId }
+import ./memory { flags_of }
 import ./value_sets { ValueSet }
 
 pub type ValueQueue {
@@ -9,12 +10,23 @@ pub type ValueQueue {
   // When a value is removed or ranked again, its old entry stays here, and is skipped later.
   entries: Heap<Entry>,
 }
+  claim @ranks.size == @values.flags.size
+  claim every entry in @entries.items() { 0 <= entry.value < @ranks.size }
+  claim every value, flag in @values.flags {
+    if flag { has_entry(@entries.items(), value, @ranks[value]) }
+  }
 
 data Entry { rank: Int, value: NodeId }
+
+spec fn has_entry(entries: [Entry], value: NodeId, rank: Int) -> Bool {
+  any entry in entries { entry.value == value and entry.rank == rank }
+}
 
 fn is_before(a: Entry, b: Entry) -> Bool { (a.rank, a.value) < (b.rank, b.value) }
 
 pub fn ValueQueue.new(graph: Graph) -> ValueQueue {
+  claim result.values.graph == graph and result.values.flags == flags_of(graph, [])
+
   ValueQueue {
     values: ValueSet.new(graph),
     ranks: List.filled(graph.nodes.size, 0),
@@ -23,15 +35,41 @@ pub fn ValueQueue.new(graph: Graph) -> ValueQueue {
 }
 
 pub fn ValueQueue.add(edit self, value: NodeId, rank: Int) {
+  proved require @values.graph.is_node(value)
+  claim @values.graph == old @values.graph
+  claim @values.flags == (old @values.flags).with_item_at(value, true)
+
   @values.add(value)
   @ranks[value] = rank
   @entries.push(Entry { rank, value }, is_before)
 }
 
-pub fn ValueQueue.remove(edit self, value: NodeId) { @values.remove(value) }
+pub fn ValueQueue.remove(edit self, value: NodeId) {
+  proved require @values.graph.is_node(value)
+  claim @values.graph == old @values.graph
+  claim @values.flags == (old @values.flags).with_item_at(value, false)
+
+  @values.remove(value)
+}
 
 pub fn ValueQueue.pop(edit self) -> NodeId? {
+  spec before = old @values.flags
+  claim @values.graph == old @values.graph
+  claim match result {
+    some(value) => 0 <= value < before.size
+      and before[value]
+      and @values.flags == before.with_item_at(value, false)
+    none => @values.flags == before and every flag in before { not flag }
+  }
+
   while @entries.pop(is_before) is some(entry) {
+    invariant every other in @entries.items() { 0 <= other.value < @ranks.size }
+    invariant every value, flag in @values.flags {
+      if flag { has_entry(@entries.items(), value, @ranks[value]) }
+    }
+
+    decreases @entries.size
+
     if @values.flags[entry.value] and @ranks[entry.value] == entry.rank {
       @values.remove(entry.value)
       return entry.value

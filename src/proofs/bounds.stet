@@ -35,11 +35,6 @@ spec fn memory_as_last(graph: Graph, id: NodeId) -> Int {
     + node.scratch_size
 }
 
-proof fn held_at_the_end(graph: Graph, done: [Bool]) {
-  require done.size == graph.nodes.size and every flag in done { flag }
-  claim memory.held(graph, done) == requested_size(graph)
-}
-
 proof fn last_run_of(graph: Graph, order: [NodeId]) {
   require is_valid_order(graph, order) and order.size > 0
 
@@ -54,7 +49,7 @@ proof fn last_run_of(graph: Graph, order: [NodeId]) {
   spec done = flags_of(graph, order[..order.size - 1])
   spec all_done = done.with_item_at(last, true)
   memory.held_after_run(graph, done, last)
-  held_at_the_end(graph, all_done)
+  memory.held_at_the_end(graph, all_done)
 }
 
 proof fn last_run_fits(graph: Graph, last: NodeId) {
@@ -64,5 +59,5 @@ proof fn last_run_fits(graph: Graph, last: NodeId) {
   spec done = range_list(0, graph.nodes.size).map(node => node != last)
   memory.run_fits(graph, done, last)
   memory.held_after_run(graph, done, last)
-  held_at_the_end(graph, done.with_item_at(last, true))
+  memory.held_at_the_end(graph, done.with_item_at(last, true))
 }

@@ -108,3 +108,8 @@ pub proof fn unneeded_inputs_fit(graph: Graph, done: [Bool], node: NodeId, count
   prove unneeded_size(graph, done, graph.nodes[node].inputs[..count])
     <= graph.nodes[node].inputs[..count].sum(input => Int(graph.nodes[input].output_size))
 }
+
+pub proof fn held_at_the_end(graph: Graph, done: [Bool]) {
+  require done.size == graph.nodes.size and every flag in done { flag }
+  claim held(graph, done) == requested_size(graph)
+}
