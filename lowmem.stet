@@ -9,15 +9,16 @@ import ./src/budgets { Budget }
 import ./src/depth_first { depth_first_order }
 import ./src/graphs
 import ./src/greedy { Preference, greedy_order }
-import ./src/limited_plans { unmoved }
-import ./src/limits { check_limit, is_enough }
+import ./src/limited_plans { is_unmoved, unmoved }
+import ./src/limited_replays
+import ./src/limits { check_limit, is_enough, names_least_limit }
 import ./src/memory { peak_of }
 import ./src/optimality { no_order_below }
 import ./src/orders { check_order, is_first_mistake, is_valid_order, order_as_added }
 import ./src/plans
 import ./src/replays { loses_nothing, replays_as_reported }
 import ./src/searches { Search }
-import ./src/spilling { fit, lighter }
+import ./src/spilling { fit, is_fitted, lighter }
 
 pub type Graph = graphs.Graph
 pub type GraphError = graphs.GraphError
@@ -90,9 +91,17 @@ pub fn plan_in_order(graph: Graph, order: [NodeId]) -> Plan fails OrderError use
 // the limit.
 pub fn plan_within(graph: Graph, limit: Int, budget: Size = default_budget) -> LimitedPlan
     fails LimitError uses nothing {
+  claim succeeds == is_enough(graph, limit)
+  claim if fails error { names_least_limit(graph, error) }
+  claim if succeeds { is_right_within(graph, limit, result) }
+  claim if succeeds { only_moves_if_needed(result, plan(graph, budget), limit) }
+  claim never uses search_below except [plan]
+  claim before plan(budget: given) { given == budget and plan never called }
+  claim terminates
+
   check_limit(graph, limit)
   unlimited = plan(graph, budget)
-  if unlimited.peak <= limit { return unmoved(unlimited) }
+  if unlimited.peak <= limit { return as_it_is(graph, unlimited) }
   fit_lightest(graph, order_as_added(graph), unlimited.order, limit)
 }
 
@@ -104,19 +113,62 @@ pub fn improve_within(
   limit: Int,
   budget: Size = default_budget,
 ) -> LimitedPlan fails OrderError | LimitError uses nothing {
+  claim succeeds == (is_valid_order(graph, order) and is_enough(graph, limit))
+  claim if fails OrderError(error) { is_first_mistake(graph, order, error) }
+  claim if fails LimitError(error) {
+    is_valid_order(graph, order) and names_least_limit(graph, error)
+  }
+
+  claim if succeeds { is_right_within(graph, limit, result) }
+  claim if succeeds {
+    only_moves_if_needed(result, improve(graph, order, budget), limit)
+  }
+
+  claim never uses search_below except [improve]
+  claim before improve(budget: given) { given == budget and improve never called }
+  claim terminates
+
   check_order(graph, order)
   check_limit(graph, limit)
   unlimited = improve(graph, order, budget)
-  if unlimited.peak <= limit { return unmoved(unlimited) }
+  if unlimited.peak <= limit { return as_it_is(graph, unlimited) }
   fit_lightest(graph, order, unlimited.order, limit)
 }
 
 // Like `plan_in_order`, within a limit.
 pub fn plan_in_order_within(graph: Graph, order: [NodeId], limit: Int) -> LimitedPlan
     fails OrderError | LimitError uses nothing {
+  claim succeeds == (is_valid_order(graph, order) and is_enough(graph, limit))
+  claim if fails OrderError(error) { is_first_mistake(graph, order, error) }
+  claim if fails LimitError(error) {
+    is_valid_order(graph, order) and names_least_limit(graph, error)
+  }
+
+  claim if succeeds {
+    is_right_within(graph, limit, result) and result.order == order
+  }
+
+  claim if succeeds {
+    only_moves_if_needed(result, plan_in_order(graph, order), limit)
+  }
+
+  claim never uses search_below
+  claim terminates
+
   unlimited = plan_in_order(graph, order)
   check_limit(graph, limit)
-  if unlimited.peak <= limit { unmoved(unlimited) } else { fit(graph, order, limit) }
+  if unlimited.peak <= limit { as_it_is(graph, unlimited) } else { fit(graph, order, limit) }
+}
+
+// What every plan with a limit promises.
+spec fn is_right_within(graph: Graph, limit: Int, candidate: LimitedPlan) -> Bool {
+  limited_replays.replays_as_reported(graph, candidate)
+    and candidate.peak <= limit
+    and if candidate.is_optimal { no_order_below(graph, candidate.peak) }
+}
+
+spec fn only_moves_if_needed(candidate: LimitedPlan, unlimited: Plan, limit: Int) -> Bool {
+  if unlimited.peak <= limit { is_unmoved(candidate, unlimited) } else { not candidate.is_optimal }
 }
 
 // What every plan promises.
@@ -220,11 +272,22 @@ fn schedule_proposal(graph: Graph, order: [NodeId]) -> Plan {
   plans.schedule(graph, order) catch _ { never }
 }
 
+fn as_it_is(graph: Graph, take unlimited: Plan) -> LimitedPlan {
+  proved require is_right(graph, unlimited)
+  claim is_unmoved(result, old unlimited) and limited_replays.replays_as_reported(graph, result)
+
+  spec original = unlimited
+  limited = unmoved(unlimited)
+  proof limited_replays.unmoved_plan_replays(graph, original, limited)
+  limited
+}
+
 // Tries the preferred order, the order as added and the one with the lowest peak. A tie in traffic
 // goes to the earlier of those.
 fn fit_lightest(graph: Graph, preferred: [NodeId], lowest: [NodeId], limit: Int) -> LimitedPlan {
   proved require is_valid_order(graph, preferred) and is_valid_order(graph, lowest)
   proved require is_enough(graph, limit)
+  claim is_fitted(graph, result.order, limit, result)
 
   as_added = order_as_added(graph)
   var best = fit(graph, preferred, limit)

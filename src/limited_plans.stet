@@ -42,8 +42,31 @@ pub data LimitedPlan {
 // What the plan writes, plus what it reads.
 pub fn LimitedPlan.traffic(self) -> i128 { @total_written + @total_read }
 
+pub spec fn is_unmoved(limited: LimitedPlan, plan: Plan) -> Bool {
+  limited.order == plan.order
+    and are_same_steps(limited.steps, plan.steps)
+    and limited.peak == plan.peak
+    and limited.peak_step == plan.peak_step
+    and limited.alive_at_peak == plan.alive_at_peak
+    and limited.is_optimal == plan.is_optimal
+    and limited.total_written == 0
+    and limited.total_read == 0
+    and limited.peak_storage == 0
+}
+
+pub spec fn are_same_steps(limited: [LimitedStep], steps: [Step]) -> Bool {
+  limited.size == steps.size and every at, step in steps {
+    match step {
+      :run(node) => limited[at] == :run(node)
+      :release(value) => limited[at] == :release(value)
+    }
+  }
+}
+
 // The same plan, with nothing moved.
 pub fn unmoved(take plan: Plan) -> LimitedPlan {
+  claim is_unmoved(result, old plan)
+
   LimitedPlan {
     order: take plan.order,
     steps: plan.steps.map(limited_step),

@@ -1,10 +1,13 @@
 // What it means to replay a plan that moves values, for the claims to use. None of this is ever
 // run.
 
+part proofs/limited_replays
+
 import ./graphs { Graph, NodeId }
-import ./limited_plans { LimitedPlan, LimitedStep }
+import ./limited_plans { LimitedPlan, LimitedStep, are_same_steps, is_unmoved }
 import ./memory { size_of }
 import ./orders { is_valid_order }
+import ./plans { Plan, Step }
 import ./replays { lists }
 
 // The plan runs every node once, in steps that are all sound, and ends with just the requested

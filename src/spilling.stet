@@ -1,7 +1,7 @@
 // Fits an order into a memory limit, by putting values out to storage.
 
 import ./bounds { need_of_node }
-import ./graphs { Graph, NodeId }
+import ./graphs { Graph, NodeId, are_ascending }
 import ./ledgers { Ledger }
 import ./limited_plans { LimitedPlan }
 import ./limited_replays { holds_what_is_needed, is_finished, replays_as_reported }
@@ -10,6 +10,7 @@ import ./memory
 import ./orders { is_valid_order }
 import ./plans { flagged }
 import ./value_queues { ValueQueue }
+import ./value_sets { ValueSet }
 
 // Which value to put out first.
 type Rule = needed_latest | smallest | largest_among(Set<Trip>)
@@ -92,30 +93,8 @@ fn follow(graph: Graph, order: [NodeId], limit: Int, uses: Uses, rule: Rule) -> 
     ledger.run(node)
 
     // Only these values can have stopped being needed.
-    touched = graph.nodes[node].inputs + [node]
     proof memory.only_inputs_stop_being_needed(graph, done, node)
-    spec ran = ledger
-    for index, value in touched {
-      invariant ledger.has_same_runs_as(ran)
-        and ledger.peak == ran.peak
-        and idle.values.graph == graph
-      invariant every other in 0..graph.nodes.size {
-        if touched[index..].has(other) {
-          ledger.memory.flags[other] and not idle.values.flags[other]
-        } else {
-          idle.values.flags[other] == ledger.memory.flags[other]
-            and (ledger.memory.flags[other] or ledger.storage.flags[other])
-              == memory.alive(graph, ran.evaluation.state())[other]
-        }
-      }
-
-      if ledger.evaluation.is_needed(value) {
-        trip = Trip { value, next_use: uses.next_after(value, at) }
-        idle.add(value, rule.rank(trip, graph.nodes[value].output_size))
-      } else {
-        ledger.release(value)
-      }
-    }
+    release_or_queue(edit ledger, edit idle, graph.nodes[node].inputs + [node], at, uses, rule)
   }
 
   load_requests(edit ledger)
@@ -179,6 +158,50 @@ fn prepare(edit ledger: Ledger, edit idle: ValueQueue, node: NodeId, limit: Int)
   prove memory.size_among(graph, inputs, ledger.memory.flags)
     == inputs.sum(input => Int(graph.nodes[input].output_size))
   proof memory.size_differs_among(graph, ledger.memory.flags, idle.values.flags, inputs)
+}
+
+// Deals with the values that the run at this position has just read or made.
+fn release_or_queue(
+  edit ledger: Ledger,
+  edit idle: ValueQueue,
+  values: [NodeId],
+  at: Size,
+  uses: Uses,
+  rule: Rule,
+) {
+  spec graph = old ledger.evaluation.graph
+  proved require are_ascending(values, 0, graph.nodes.size)
+    and uses.positions.size == graph.nodes.size
+  proved require is_settled_except(ledger, idle.values, values)
+  claim ledger.has_same_runs_as(old ledger) and ledger.peak == old ledger.peak
+  claim is_settled_except(ledger, idle.values, [])
+
+  for index, value in values {
+    invariant ledger.has_same_runs_as(old ledger) and ledger.peak == old ledger.peak
+    invariant is_settled_except(ledger, idle.values, values[index..])
+
+    if ledger.evaluation.is_needed(value) {
+      trip = Trip { value, next_use: uses.next_after(value, at) }
+      idle.add(value, rule.rank(trip, ledger.evaluation.graph.nodes[value].output_size))
+    } else {
+      ledger.release(value)
+    }
+  }
+}
+
+// The values in use are in memory. Any other is held if it's needed, and idle if it's in memory.
+spec fn is_settled_except(ledger: Ledger, idle: ValueSet, in_use: [NodeId]) -> Bool {
+  graph = ledger.evaluation.graph
+  done = ledger.evaluation.state()
+  idle.graph == graph and every value in 0..graph.nodes.size {
+    if in_use.has(value) {
+      done[value] and ledger.memory.flags[value] and not idle.flags[value]
+    } else {
+      idle.flags[value] == ledger.memory.flags[value]
+        and (ledger.memory.flags[value] or ledger.storage.flags[value])
+          == memory.alive(graph, done)[value]
+    }
+  }
 }
 
 fn load_requests(edit ledger: Ledger) {
