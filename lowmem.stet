@@ -10,7 +10,7 @@ import ./src/depth_first { depth_first_order }
 import ./src/graphs
 import ./src/greedy { Preference, greedy_order }
 import ./src/limited_plans { is_unmoved, unmoved }
-import ./src/limited_replays
+import ./src/limited_replays { cannot_be_met, stays_within }
 import ./src/limits { check_limit, is_enough, names_least_limit }
 import ./src/memory { peak_of }
 import ./src/optimality { no_order_below }
@@ -92,13 +92,17 @@ pub fn plan_in_order(graph: Graph, order: [NodeId]) -> Plan fails OrderError use
 pub fn plan_within(graph: Graph, limit: Int, budget: Size = default_budget) -> LimitedPlan
     fails LimitError uses nothing {
   claim succeeds == is_enough(graph, limit)
-  claim if fails error { names_least_limit(graph, error) }
+  claim if fails error {
+    names_least_limit(graph, error) and cannot_be_met(graph, limit)
+  }
+
   claim if succeeds { is_right_within(graph, limit, result) }
   claim if succeeds { only_moves_if_needed(result, plan(graph, budget), limit) }
   claim never uses search_below except [plan]
   claim before plan(budget: given) { given == budget and plan never called }
   claim terminates
 
+  proof limited_replays.too_little_cannot_be_met(graph, limit)
   check_limit(graph, limit)
   unlimited = plan(graph, budget)
   if unlimited.peak <= limit { return as_it_is(graph, unlimited) }
@@ -116,7 +120,7 @@ pub fn improve_within(
   claim succeeds == (is_valid_order(graph, order) and is_enough(graph, limit))
   claim if fails OrderError(error) { is_first_mistake(graph, order, error) }
   claim if fails LimitError(error) {
-    is_valid_order(graph, order) and names_least_limit(graph, error)
+    is_valid_order(graph, order) and names_least_limit(graph, error) and cannot_be_met(graph, limit)
   }
 
   claim if succeeds { is_right_within(graph, limit, result) }
@@ -129,6 +133,7 @@ pub fn improve_within(
   claim terminates
 
   check_order(graph, order)
+  proof limited_replays.too_little_cannot_be_met(graph, limit)
   check_limit(graph, limit)
   unlimited = improve(graph, order, budget)
   if unlimited.peak <= limit { return as_it_is(graph, unlimited) }
@@ -141,7 +146,7 @@ pub fn plan_in_order_within(graph: Graph, order: [NodeId], limit: Int) -> Limite
   claim succeeds == (is_valid_order(graph, order) and is_enough(graph, limit))
   claim if fails OrderError(error) { is_first_mistake(graph, order, error) }
   claim if fails LimitError(error) {
-    is_valid_order(graph, order) and names_least_limit(graph, error)
+    is_valid_order(graph, order) and names_least_limit(graph, error) and cannot_be_met(graph, limit)
   }
 
   claim if succeeds {
@@ -156,6 +161,7 @@ pub fn plan_in_order_within(graph: Graph, order: [NodeId], limit: Int) -> Limite
   claim terminates
 
   unlimited = plan_in_order(graph, order)
+  proof limited_replays.too_little_cannot_be_met(graph, limit)
   check_limit(graph, limit)
   if unlimited.peak <= limit { as_it_is(graph, unlimited) } else { fit(graph, order, limit) }
 }
@@ -164,6 +170,8 @@ pub fn plan_in_order_within(graph: Graph, order: [NodeId], limit: Int) -> Limite
 spec fn is_right_within(graph: Graph, limit: Int, candidate: LimitedPlan) -> Bool {
   limited_replays.replays_as_reported(graph, candidate)
     and candidate.peak <= limit
+    and stays_within(graph, candidate.steps, limit)
+    and limited_replays.loses_nothing(graph, candidate.steps)
     and if candidate.is_optimal { no_order_below(graph, candidate.peak) }
 }
 
@@ -275,10 +283,13 @@ fn schedule_proposal(graph: Graph, order: [NodeId]) -> Plan {
 fn as_it_is(graph: Graph, take unlimited: Plan) -> LimitedPlan {
   proved require is_right(graph, unlimited)
   claim is_unmoved(result, old unlimited) and limited_replays.replays_as_reported(graph, result)
+  claim stays_within(graph, result.steps, result.peak)
+    and limited_replays.loses_nothing(graph, result.steps)
 
   spec original = unlimited
   limited = unmoved(unlimited)
   proof limited_replays.unmoved_plan_replays(graph, original, limited)
+  proof limited_replays.sound_plan_does_no_harm(graph, limited)
   limited
 }
 

@@ -5,6 +5,7 @@ part proofs/limited_replays
 
 import ./graphs { Graph, NodeId }
 import ./limited_plans { LimitedPlan, LimitedStep, are_same_steps, is_unmoved }
+import ./limits { is_enough }
 import ./memory { size_of }
 import ./orders { is_valid_order }
 import ./plans { Plan, Step }
@@ -42,6 +43,61 @@ pub spec fn reports(graph: Graph, plan: LimitedPlan) -> Bool {
       some(at) => end.peak_step == at
         and lists(plan.alive_at_peak, replay(graph, plan.steps[..at + 1]).in_memory)
     }
+}
+
+// The harm of running out of memory, at any step.
+pub spec fn stays_within(graph: Graph, steps: [LimitedStep], limit: Int) -> Bool {
+  every at in 0..steps.size { memory_at_end(graph, steps[..at + 1]) <= limit }
+}
+
+// The memory that's in use during the last of the steps.
+spec fn memory_at_end(graph: Graph, steps: [LimitedStep]) -> Int {
+  held = size_of(graph, replay(graph, steps).in_memory)
+  if steps.last() is some(:run(node)) and graph.is_node(node) {
+    held + graph.nodes[node].scratch_size
+  } else {
+    held
+  }
+}
+
+// The harm of losing a value: a step finds nothing where it looks, or a requested output is
+// released or isn't in memory at the end. This goes by the steps alone, and not by a replay's
+// rules.
+pub spec fn loses_nothing(graph: Graph, steps: [LimitedStep]) -> Bool {
+  (every at, step in steps { finds_its_values(graph, steps[..at], step) })
+    and every id, node in graph.nodes {
+      if node.is_requested { is_in_memory(steps, id) }
+    }
+}
+
+spec fn finds_its_values(graph: Graph, earlier: [LimitedStep], step: LimitedStep) -> Bool {
+  graph.is_node(node_of(step)) and match step {
+    :run(node) => every input in graph.nodes[node].inputs { is_in_memory(earlier, input) }
+    :release(value) => is_in_memory(earlier, value) and not graph.nodes[value].is_requested
+    :spill(value) => is_in_memory(earlier, value)
+    :load(value) | :evict(value) => is_in_storage(earlier, value)
+  }
+}
+
+// The latest step that names the value is its run or a load.
+spec fn is_in_memory(steps: [LimitedStep], value: NodeId) -> Bool {
+  step = steps.last() else return false
+  if node_of(step) != value { return is_in_memory(steps[..steps.size - 1], value) }
+  step is :run(_) | :load(_)
+}
+
+// The value has been spilled, and not released since.
+spec fn is_in_storage(steps: [LimitedStep], value: NodeId) -> Bool {
+  step = steps.last() else return false
+  step == :spill(value)
+    or (step != :release(value) and is_in_storage(steps[..steps.size - 1], value))
+}
+
+// What makes a refusal harmless: no plan, in any order, stays within the limit.
+pub spec fn cannot_be_met(graph: Graph, limit: Int) -> Bool {
+  every plan: LimitedPlan {
+    if replays_as_reported(graph, plan) { plan.peak > limit }
+  }
 }
 
 pub spec data Replay {

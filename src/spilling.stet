@@ -4,7 +4,9 @@ import ./bounds { need_of_node }
 import ./graphs { Graph, NodeId, are_ascending }
 import ./ledgers { Ledger }
 import ./limited_plans { LimitedPlan }
-import ./limited_replays { holds_what_is_needed, is_finished, replays_as_reported }
+import ./limited_replays {
+  holds_what_is_needed, is_finished, loses_nothing, replays_as_reported, stays_within,
+}
 import ./limits { is_enough }
 import ./memory
 import ./orders { is_valid_order }
@@ -22,6 +24,8 @@ pub spec fn is_fitted(graph: Graph, order: [NodeId], limit: Int, plan: LimitedPl
   replays_as_reported(graph, plan)
     and plan.order == order
     and plan.peak <= limit
+    and stays_within(graph, plan.steps, limit)
+    and loses_nothing(graph, plan.steps)
     and not plan.is_optimal
 }
 
@@ -98,7 +102,9 @@ fn follow(graph: Graph, order: [NodeId], limit: Int, uses: Uses, rule: Rule) -> 
   }
 
   load_requests(edit ledger)
-  ledger.into_plan()
+  plan = ledger.into_plan()
+  proof limited_replays.sound_plan_does_no_harm(graph, plan)
+  plan
 }
 
 // Makes room for a node to run, and brings its inputs into memory.

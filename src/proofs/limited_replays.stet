@@ -40,3 +40,96 @@ proof fn done_means_in_order(graph: Graph, steps: [LimitedStep]) {
 
   if not steps.is_empty() { done_means_in_order(graph, steps[..steps.size - 1]) }
 }
+
+pub proof fn sound_plan_does_no_harm(graph: Graph, plan: LimitedPlan) {
+  require replays_as_reported(graph, plan)
+  claim stays_within(graph, plan.steps, plan.peak) and loses_nothing(graph, plan.steps)
+
+  peak_covers_each_step(graph, plan.steps)
+  sound_steps_find_their_values(graph, plan.steps)
+}
+
+proof fn peak_covers_each_step(graph: Graph, steps: [LimitedStep]) {
+  require replay(graph, steps).is_sound
+
+  spec end = replay(graph, steps)
+  claim size_of(graph, end.in_memory) <= end.peak and (end.peak_step != -1 or end.peak == 0)
+  claim stays_within(graph, steps, end.peak)
+
+  memory.size_of_nothing(graph, memory.flags_of(graph, []))
+  if steps.last() is some(last) {
+    spec earlier = steps[..steps.size - 1]
+    peak_covers_each_step(graph, earlier)
+    memory.size_with_flag(graph, replay(graph, earlier).in_memory, node_of(last), false)
+    prove memory_at_end(graph, steps) <= end.peak
+    prove replay(graph, earlier).peak <= end.peak
+    prove every at in 0..earlier.size { steps[..at + 1] == earlier[..at + 1] }
+  }
+}
+
+proof fn sound_steps_find_their_values(graph: Graph, steps: [LimitedStep]) {
+  require replay(graph, steps).is_sound
+
+  spec end = replay(graph, steps)
+  claim every value in 0..graph.nodes.size {
+    end.in_memory[value] == is_in_memory(steps, value)
+      and end.in_storage[value] == is_in_storage(steps, value)
+  }
+
+  claim every at, step in steps { finds_its_values(graph, steps[..at], step) }
+
+  if steps.last() is some(last) {
+    spec earlier = steps[..steps.size - 1]
+    sound_steps_find_their_values(graph, earlier)
+    prove finds_its_values(graph, earlier, last)
+    prove every at in 0..earlier.size { steps[..at] == earlier[..at] }
+  }
+}
+
+pub proof fn too_little_cannot_be_met(graph: Graph, limit: Int) {
+  claim is_enough(graph, limit) or cannot_be_met(graph, limit)
+
+  prove every plan: LimitedPlan {
+    if replays_as_reported(graph, plan) { is_enough(graph, plan.peak) }
+  } by {
+    peak_is_enough(graph, plan)
+  }
+}
+
+proof fn peak_is_enough(graph: Graph, plan: LimitedPlan) {
+  require replays_as_reported(graph, plan)
+  claim is_enough(graph, plan.peak)
+
+  spec end = replay(graph, plan.steps)
+  peak_covers_each_step(graph, plan.steps)
+  peak_covers_each_node(graph, plan.steps)
+  prove end.in_memory == memory.alive(graph, end.done)
+  memory.held_at_the_end(graph, end.done)
+}
+
+proof fn peak_covers_each_node(graph: Graph, steps: [LimitedStep]) {
+  require replay(graph, steps).is_sound
+
+  spec end = replay(graph, steps)
+  claim every node in 0..graph.nodes.size {
+    if end.done[node] {
+      end.peak_step != -1 and memory.memory_alone(graph, node) <= end.peak
+    }
+  }
+
+  if steps.last() is some(last) {
+    spec earlier = steps[..steps.size - 1]
+    peak_covers_each_node(graph, earlier)
+    if last is :run(node) {
+      spec all = replay(graph, earlier).in_memory
+      spec inputs = graph.nodes[node].inputs
+      spec others = range_list(0, all.size).map(value => all[value] and not inputs.has(value))
+      memory.size_differs_among(graph, all, others, inputs)
+      memory.size_with_flag(graph, all, node, true)
+      prove memory.size_among(graph, inputs, others) == 0
+      prove memory.size_among(graph, inputs, all)
+        == inputs.sum(input => Int(graph.nodes[input].output_size))
+      prove memory.memory_alone(graph, node) <= end.peak
+    }
+  }
+}
