@@ -59,6 +59,7 @@ pub fn improve(graph: Graph, order: [NodeId], budget: Size = default_budget) -> 
   claim if fails error { is_first_mistake(graph, order, error) }
   claim if succeeds { is_right(graph, result) }
   claim if succeeds { keeps_or_beats(graph, result, order) }
+  claim if succeeds { result.peak <= peak_of(graph, order_as_added(graph)) }
   claim if succeeds and result.order != order {
     keeps_or_beats(graph, result, order_as_added(graph))
   }
@@ -98,6 +99,13 @@ pub fn plan_within(graph: Graph, limit: Int, budget: Size = default_budget) -> L
 
   claim if succeeds { is_right_within(graph, limit, result) }
   claim if succeeds { only_moves_if_needed(result, plan(graph, budget), limit) }
+
+  // None of these orders fits as it is, so `fit` gives the plan that keeping it would.
+  claim if succeeds and plan(graph, budget).peak > limit {
+    keeps_or_moves_less(result, fit(graph, order_as_added(graph), limit))
+      and moves_no_more(result, fit(graph, plan(graph, budget).order, limit))
+  }
+
   claim never uses search_below except [plan]
   claim before plan(budget: given) { given == budget and plan never called }
   claim terminates
@@ -126,6 +134,14 @@ pub fn improve_within(
   claim if succeeds { is_right_within(graph, limit, result) }
   claim if succeeds {
     only_moves_if_needed(result, improve(graph, order, budget), limit)
+  }
+
+  claim if succeeds and improve(graph, order, budget).peak > limit {
+    as_added = fit(graph, order_as_added(graph), limit)
+    keeps_or_moves_less(result, fit(graph, order, limit))
+      and (result.order == order or keeps_or_moves_less(result, as_added))
+      and moves_no_more(result, as_added)
+      and moves_no_more(result, fit(graph, improve(graph, order, budget).order, limit))
   }
 
   claim never uses search_below except [improve]
@@ -157,6 +173,7 @@ pub fn plan_in_order_within(graph: Graph, order: [NodeId], limit: Int) -> Limite
     only_moves_if_needed(result, plan_in_order(graph, order), limit)
   }
 
+  claim if succeeds and peak_of(graph, order) > limit { result == fit(graph, order, limit) }
   claim never uses search_below
   claim terminates
 
@@ -177,6 +194,15 @@ spec fn is_right_within(graph: Graph, limit: Int, candidate: LimitedPlan) -> Boo
 
 spec fn only_moves_if_needed(candidate: LimitedPlan, unlimited: Plan, limit: Int) -> Bool {
   if unlimited.peak <= limit { is_unmoved(candidate, unlimited) } else { not candidate.is_optimal }
+}
+
+spec fn moves_no_more(candidate: LimitedPlan, other: LimitedPlan) -> Bool {
+  candidate.total_written + candidate.total_read <= other.total_written + other.total_read
+}
+
+// The plan only departs from the other for less traffic, so the other wins a tie.
+spec fn keeps_or_moves_less(candidate: LimitedPlan, other: LimitedPlan) -> Bool {
+  candidate == other or not moves_no_more(other, candidate)
 }
 
 // What every plan promises.
@@ -207,6 +233,7 @@ spec fn keeps_or_beats(graph: Graph, candidate: Plan, order: [NodeId]) -> Bool {
 fn best_plan(graph: Graph, take best: Plan, budget: Size) -> Plan {
   proved require is_right(graph, best) and not best.is_optimal
   claim is_right(graph, result) and improves_on(result, old best)
+  claim result.peak <= peak_of(graph, order_as_added(graph))
   claim result.order == old best.order or keeps_or_beats(graph, result, order_as_added(graph))
   claim if result.is_optimal { budget > 0 and Search.find_order returned :impossible }
   claim result.is_optimal or Search.find_order returned :out_of_budget
@@ -299,6 +326,11 @@ fn fit_lightest(graph: Graph, preferred: [NodeId], lowest: [NodeId], limit: Int)
   proved require is_valid_order(graph, preferred) and is_valid_order(graph, lowest)
   proved require is_enough(graph, limit)
   claim is_fitted(graph, result.order, limit, result)
+  claim keeps_or_moves_less(result, fit(graph, preferred, limit))
+  claim moves_no_more(result, fit(graph, order_as_added(graph), limit))
+  claim result.order == preferred
+    or keeps_or_moves_less(result, fit(graph, order_as_added(graph), limit))
+  claim moves_no_more(result, fit(graph, lowest, limit))
 
   as_added = order_as_added(graph)
   var best = fit(graph, preferred, limit)
