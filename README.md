@@ -1,6 +1,6 @@
 # lowmem
 
-Orders the nodes of a computation graph so that few intermediate results are alive at once, and says exactly when each can be released. It only plans: your program runs the steps.
+Orders the nodes of a computation graph so that few intermediate results are alive at once, and says exactly when each can be released. If no order fits your memory limit, it also says what to move to storage, and when. It only plans: your program runs the steps.
 
 Add it with `stet add PATH_TO_THIS_FOLDER local/lowmem`, and then:
 
@@ -30,6 +30,57 @@ fn main() {
 
 demo/main.stet is a longer example, with named nodes. Build it with `stet build demo/main.stet -o tmp/demo`.
 
+## With a memory limit
+
+A plan for a limit has three more kinds of step. This program carries one out, with a Map that stands in for a disk:
+
+```stet
+import local/lowmem
+
+fn main() {
+  var graph = lowmem.Graph.new()
+  photo = graph.add(48)
+  logo = graph.add(20)
+  small = graph.add(6, inputs: [photo], scratch_size: 30)
+  stamped = graph.add(6, inputs: [small, logo])
+  graph.request(stamped)
+
+  // This order would take 104. With a limit of 83, the call would fail, and say that it needs 84.
+  plan = lowmem.plan_in_order_within(graph, [photo, logo, small, stamped], limit: 84)
+
+  names = ["photo", "logo", "shrink", "stamp"]
+  var memory = Map<Int, Text>(), storage = Map<Int, Text>()
+  for step in plan.steps {
+    match step {
+      :run(node) => {
+        inputs = graph.nodes[node].inputs.map(input => read_from(memory, input))
+        memory[node] = "{names[node]}({inputs.join(", ")})"
+      }
+      :release(value) => {  // The value is finished with, so its stored copy goes too.
+        _ = memory.swap_remove(value)
+        _ = storage.swap_remove(value)
+      }
+      :spill(value) => {
+        storage[value] = read_from(memory, value)
+        _ = memory.swap_remove(value)
+      }
+      :load(value) => memory[value] = read_from(storage, value)  // The stored copy stays.
+      :evict(value) => _ = memory.swap_remove(value)  // It's already stored, so nothing is written.
+    }
+  }
+
+  // Prints "stamp(logo(), shrink(photo())): peak 84, wrote 20, read 20".
+  output = read_from(memory, stamped)
+  Console.print("{output}: peak {plan.peak}, wrote {plan.total_written}, read {plan.total_read}")
+}
+
+fn read_from(place: Map<Int, Text>, value: Int) -> Text {
+  place.get(value) else panic("a plan never reads a value that isn't there")
+}
+```
+
+Requested outputs are all in memory at the end. One that was spilled still has its stored copy, which is yours to delete.
+
 ## The calls
 
 | Call | What it does |
@@ -39,10 +90,17 @@ demo/main.stet is a longer example, with named nodes. Build it with `stet build 
 | `plan(graph, budget)` | Finds an order with a low peak. |
 | `improve(graph, order, budget)` | Does the same, but keeps your order unless it finds a lower peak. It fails if your order isn't valid. |
 | `plan_in_order(graph, order)` | Plans the releases for your order, and leaves the order as it is. It fails in the same way. |
+| `plan_within(graph, limit, budget)` | Like `plan`, within a memory limit. It fails if the limit can't be met. |
+| `improve_within(graph, order, limit, budget)` | Like `improve`, within a limit. If values have to be moved, it keeps your order unless it finds one with less traffic. It fails if your order isn't valid, or else if the limit can't be met. |
+| `plan_in_order_within(graph, order, limit)` | Like `plan_in_order`, within a limit. It fails in the same ways. |
 
-Each size and budget is a `Size`, from 0 to 2^56. Passing any other number panics in your code, before the call, so check one from outside with `Size.of`. For no limit on the search, pass `Size.largest()`.
+Each size and budget is a `Size`, from 0 to 2^56. Passing any other number panics in your code, before the call, so check one from outside with `Size.of`. For no limit on the search, pass `Size.largest()`. A memory limit can be any Int.
 
 A `Plan` has the `steps`, the `order` that they run the nodes in, the `peak`, the `peak_step` that first reaches it, the values that are `alive_at_peak`, and `is_optimal`.
+
+The calls with a limit return a `LimitedPlan`, whose steps are `LimitedStep`s. It has the same fields, which count only what's in memory, and its `peak_step` may be a load. It also has `total_written` and `total_read`, which are i128s and add up to its `traffic()`, and `peak_storage`, the most storage in use at once. If the plan without the limit fits, you get that plan, with nothing moved. Any other isn't called optimal.
+
+A limit can't be met if it's below one node's inputs, output and scratch space together, or below all the requested outputs together. The `LimitError` has the `least_limit` that would work, and what it's `needed_by`: the lowest `:node(id)` that needs that much, or else `:requested_outputs`.
 
 While a node runs, the memory in use is its output, its scratch space, and every earlier output that's requested or has a consumer that hasn't finished. Every node runs once, even if nothing requested depends on it. Since inputs are added first, a graph can't have a cycle. If your nodes come in any order, sort them with `dependency_order` from Stet's `graph` package.
 
@@ -52,9 +110,11 @@ It tries your order, the order in which the nodes were added and a depth-first o
 
 The budget counts the nodes and edges that the search looks at. The default of 10 million takes about 0.1 to 0.3 s and 10 to 60 MB, or up to about 320 MB if thousands of nodes are ready at once. Time and memory both grow in step with it. The default usually settles a graph of 30 nodes, and a much larger one if it's narrow or one node sets its peak. It can't pay to go through a whole order of more than about 25,000 nodes, so there the search never improves on the other orders. The other orders aren't counted, and take up to about 0.7 s for 100,000 nodes and 7 s for a million. bench/main.stet measures the times.
 
+If that plan is over your limit, it fits your order, the order as added and the one that it found, and takes the one with the least traffic. A tie goes to the earlier of those. To fit an order, it puts out values just before a run that wouldn't fit. It tries two rules, which pick the value that's next needed latest and the smallest, drops each rule's needless trips, and takes the better result. That needn't be the least traffic possible. The budget doesn't count this work, which adds up to about a second for 100,000 nodes and 15 s for a million.
+
 ## What's proved
 
-These hold for any graph, order and budget. The claims are in lowmem.stet, src/searches.stet, src/budgets.stet and src/graphs.stet, and their terms are defined in src/replays.stet, src/memory.stet, src/orders.stet and src/optimality.stet.
+These hold for any graph, order, limit and budget. The claims are in lowmem.stet, src/searches.stet, src/budgets.stet and src/graphs.stet, and their terms are defined in src/replays.stet, src/limited_replays.stet, src/limits.stet, src/memory.stet, src/orders.stet and src/optimality.stet.
 
 - Every node runs once, and after its inputs. Each order that the package tries is valid: the depth-first one, the greedy ones and those that the search finds.
 - No value is released before its last use, and a requested output is never released. Every other value is released once, and none is still held at a run that comes after its last use.
@@ -64,9 +124,18 @@ These hold for any graph, order and budget. The claims are in lowmem.stet, src/s
 - A plan is only called optimal after a completed search, and then no valid order has a lower peak.
 - `plan` and `improve` search once, with exactly your budget, and only give up when what's left of it can't pay for the next move.
 - The search pays for each move before it makes it, and never gets any of that back. Trying a node costs at least a unit for the node, each of its edges and each word of the set of finished nodes. Choosing among the nodes that are then ready costs at least a unit for each of them and each of their inputs. What it keeps is paid for too: the words of its dead ends, and the lists along its path.
-- No call panics, and `plan`, `improve` and `plan_in_order` always end. They can't read the clock or anything else outside their arguments.
+- No call panics, and the six that make plans always end. They can't read the clock or anything else outside their arguments.
 - The graph holds the sizes, inputs and requests that you gave it, and a call that's refused leaves it as it was. The error names an id of yours that isn't in the graph, or if there's none, says that the sizes are too large.
+
+With a limit:
+
+- No step uses more memory than the limit. Replaying the steps gives exactly the reported peak, its step, the values in memory then, the totals written and read, and the most storage in use.
+- No value is lost. Each is in memory when it's read or spilled, and has a stored copy when it's loaded or evicted. A value that has a stored copy isn't spilled again. Every requested output is in memory at the end.
+- Nodes run and values are released by the same rules as above, and an invalid order is refused first, with its first mistake.
+- A limit is refused exactly when it's below one node's needs or the requested outputs, and then no valid plan could meet it. The error gives the least limit that works, and the lowest node that needs that much, if there is one.
+- If the plan without the limit fits, that's the plan that you get. Otherwise it isn't called optimal. There's no second search, and the budget is the one that you gave.
+- When values have to be moved, `plan_within` and `improve_within` move no more than keeping your order, the order as added, or the one that's picked without a limit would. A tie goes to your order, and then to the order as added.
 
 **Where the proofs stop.** They don't cover running out of memory. They rely on the claims of Stet's standard library, such as its sorts'. The claims on the budget are about those moves and what they keep, and not about time or bytes, so they wouldn't notice a move that was made slower. No limit is proved on the work of the other orders, or of the lower bound.
 
-**Only tested:** that the search's memory stays within about 32 bytes for each unit of the budget, that it finishes on most small graphs, that a plan is no worse than the greedy and depth-first orders, and how good those are. Times are only measured. The tests compare plans with a slow model that tries every choice, on random graphs of up to 12 nodes, and a script plans graphs of up to 300,000. Another releases two programs that import the package, one of them under `must not panic` and `must terminate`.
+**Only tested:** that the search's memory stays within about 32 bytes for each unit of the budget, that it finishes on most small graphs, that a plan is no worse than the greedy and depth-first orders, and how good those are. With a limit, it's only tested that no trip is needless, that traffic is no more than under the two rules, and that spills and evictions come before loads, with each load just before its run or at the end. Times are only measured. The tests compare plans with a slow model that tries every choice, on random graphs of up to 12 nodes, and with one that replays a limit's steps and follows the two rules, on up to 24. A script plans graphs of up to 300,000. Another releases two programs that import the package, one of them under `must not panic` and `must terminate`. slow/importers_with_a_limit.sh does the same with a limit, and has to be run by hand.

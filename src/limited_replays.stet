@@ -89,8 +89,8 @@ spec fn is_in_memory(steps: [LimitedStep], value: NodeId) -> Bool {
 // The value has been spilled, and not released since.
 spec fn is_in_storage(steps: [LimitedStep], value: NodeId) -> Bool {
   step = steps.last() else return false
-  step == :spill(value)
-    or (step != :release(value) and is_in_storage(steps[..steps.size - 1], value))
+  if node_of(step) == value and step is :spill(_) | :release(_) { return step is :spill(_) }
+  is_in_storage(steps[..steps.size - 1], value)
 }
 
 // What makes a refusal harmless: no plan, in any order, stays within the limit.

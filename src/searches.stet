@@ -109,7 +109,10 @@ pub fn Search.find_order(edit self, limit: Int, guide: [NodeId]) -> Outcome {
         + path.sum(turn => turn.fork.length())
         + fork.length()
       <= old @budget.left - @budget.left
-    decreases (@budget.left, path.size)
+
+    // Going forward is paid for, and going back shortens the path. An importer's release doesn't
+    // always find the proof if these are a tuple.
+    decreases 2 * @budget.left + path.size
 
     spec done = evaluation.state()
     prove path.sum(turn => turn.fork.length()) >= 0 and path.size * words >= 0

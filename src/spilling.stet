@@ -32,6 +32,7 @@ pub spec fn is_fitted(graph: Graph, order: [NodeId], limit: Int, plan: LimitedPl
 pub fn fit(graph: Graph, order: [NodeId], limit: Int) -> LimitedPlan {
   proved require is_valid_order(graph, order) and is_enough(graph, limit)
   claim is_fitted(graph, order, limit, result)
+  claim never panics
   claim terminates
 
   uses = Uses.new(graph, order)
@@ -213,7 +214,7 @@ spec fn is_settled_except(ledger: Ledger, idle: ValueSet, in_use: [NodeId]) -> B
 fn load_requests(edit ledger: Ledger) {
   spec graph = old ledger.evaluation.graph
   proved require holds_what_is_needed(graph, ledger.state())
-  proved require every flag in ledger.evaluation.state() { flag }
+  proved require every node in 0..graph.nodes.size { ledger.evaluation.state()[node] }
   claim ledger.has_same_runs_as(old ledger) and is_finished(graph, ledger.state())
   claim ledger.peak <= max(old ledger.peak, memory.requested_size(graph))
 

@@ -12,11 +12,20 @@ cd "$project"
 rm -f src/main.tests
 stet add "$package" local/lowmem
 
-sed -n '/^```stet$/,/^```$/{/^```/!p;}' "$package/README.md" > src/main.stet
+readme_example() {
+  awk -v wanted="$1" '/^```/ { inside = /stet/ && ++count == wanted; next } inside' "$package/README.md"
+}
+
+readme_example 1 > src/main.stet
 stet release
 stet run src/main.stet | grep -Fx 'peak 84, alive [0, 2], optimal true'
 
-# This one makes every call and asks for the most, so it fails if any proof doesn't carry over.
+# slow/importers_with_a_limit.sh releases this one.
+readme_example 2 > src/main.stet
+stet run src/main.stet | grep -Fx 'stamp(logo(), shrink(photo())): peak 84, wrote 20, read 20'
+
+# This one makes every call that has no limit, and asks for the most, so it fails if any of their
+# proofs doesn't carry over.
 cat > src/main.stet <<'END'
 must not panic
 must terminate

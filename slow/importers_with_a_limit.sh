@@ -1,0 +1,45 @@
+#!/bin/sh
+# Like test/importers.sh, for the calls with a limit. Run it from the package's top.
+set -eu
+
+package=$PWD
+project=$(mktemp -d)
+trap 'rm -rf "$project"' EXIT
+
+stet new "$project" tool empty
+cd "$project"
+rm -f src/main.tests
+stet add "$package" local/lowmem
+
+readme_example() {
+  awk -v wanted="$1" '/^```/ { inside = /stet/ && ++count == wanted; next } inside' "$package/README.md"
+}
+
+readme_example 2 > src/main.stet
+stet release
+
+# This one makes all three calls and asks for the most, so it fails if any proof doesn't carry over.
+cat > src/main.stet <<'END'
+must not panic
+must terminate
+
+import local/lowmem { Graph, LimitedPlan, NodeId }
+
+fn plan_each_way(graph: Graph, order: [NodeId], limit: Int) -> (LimitedPlan, LimitedPlan, LimitedPlan) {
+  claim if succeeds { result.0.peak <= limit and result.1.peak <= limit and result.2.peak <= limit }
+
+  (
+    lowmem.plan_within(graph, limit),
+    lowmem.improve_within(graph, order, limit),
+    lowmem.plan_in_order_within(graph, order, limit),
+  )
+}
+
+fn main() {
+  var graph = Graph.new()
+  for _ in 0..2 { graph.request(graph.add(10, scratch_size: 5)) }
+  Console.print("traffic {plan_each_way(graph, [1, 0], 20).1.traffic()}")
+}
+END
+stet release
+stet run src/main.stet | grep -Fx 'traffic 20'
