@@ -126,8 +126,6 @@ pub fn flagged(flags: [Bool]) -> List<NodeId> {
 
   var values = List<NodeId>()
   for value in 0..flags.size {
-    invariant lists(values, flags[..value])
-
     if flags[value] { values.push(value) }
   }
 

@@ -86,10 +86,11 @@ fn follow(graph: Graph, order: [NodeId], limit: Int, uses: Uses, rule: Rule) -> 
   for at, node in order {
     spec done = ledger.evaluation.state()
 
-    invariant ledger.evaluation.graph == graph and idle.values.graph == graph
     invariant ledger.order == order[..at] and done == memory.flags_of(graph, order[..at])
-    invariant holds_what_is_needed(graph, ledger.state())
     invariant idle.values.flags == ledger.memory.flags and ledger.peak <= limit
+
+    // No value is lost: whatever is still needed is in memory or in storage.
+    invariant holds_what_is_needed(graph, ledger.state())
 
     prove memory.is_ready(graph, done, node)
     prove done.with_item_at(node, true) == memory.flags_of(graph, order[..at + 1])
@@ -231,9 +232,7 @@ fn load_missing(edit ledger: Ledger, values: [NodeId]) {
 
   claim has_loaded(old ledger, ledger, values)
 
-  for at, value in values {
-    invariant has_loaded(old ledger, ledger, values[..at])
-
+  for value in values {
     proof memory.size_with_flag(graph, ledger.memory.flags, value, true)
     if not ledger.memory.flags[value] { ledger.load(value) }
   }

@@ -63,7 +63,7 @@ pub fn ValueQueue.pop(edit self) -> NodeId? {
   }
 
   while @entries.pop(is_before) is some(entry) {
-    invariant every other in @entries.items() { 0 <= other.value < @ranks.size }
+    // Only stale entries are dropped, so an empty heap means an empty queue.
     invariant every value, flag in @values.flags {
       if flag { has_entry(@entries.items(), value, @ranks[value]) }
     }

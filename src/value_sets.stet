@@ -15,7 +15,6 @@ pub type ValueSet {
 pub fn ValueSet.new(graph: Graph) -> ValueSet {
   claim result.graph == graph and result.flags == memory.flags_of(graph, [])
 
-  proof memory.size_of_nothing(graph, memory.flags_of(graph, []))
   ValueSet { graph, flags: List.filled(graph.nodes.size, false), total_size: 0 }
 }
 

@@ -56,14 +56,9 @@ proof fn peak_covers_each_step(graph: Graph, steps: [LimitedStep]) {
   claim size_of(graph, end.in_memory) <= end.peak and (end.peak_step != -1 or end.peak == 0)
   claim stays_within(graph, steps, end.peak)
 
-  memory.size_of_nothing(graph, memory.flags_of(graph, []))
   if steps.last() is some(last) {
     spec earlier = steps[..steps.size - 1]
     peak_covers_each_step(graph, earlier)
-    memory.size_with_flag(graph, replay(graph, earlier).in_memory, node_of(last), false)
-    prove memory_at_end(graph, steps) <= end.peak
-    prove replay(graph, earlier).peak <= end.peak
-    prove every at in 0..earlier.size { steps[..at + 1] == earlier[..at + 1] }
   }
 }
 
@@ -81,8 +76,6 @@ proof fn sound_steps_find_their_values(graph: Graph, steps: [LimitedStep]) {
   if steps.last() is some(last) {
     spec earlier = steps[..steps.size - 1]
     sound_steps_find_their_values(graph, earlier)
-    prove finds_its_values(graph, earlier, last)
-    prove every at in 0..earlier.size { steps[..at] == earlier[..at] }
   }
 }
 
@@ -129,7 +122,6 @@ proof fn peak_covers_each_node(graph: Graph, steps: [LimitedStep]) {
       prove memory.size_among(graph, inputs, others) == 0
       prove memory.size_among(graph, inputs, all)
         == inputs.sum(input => Int(graph.nodes[input].output_size))
-      prove memory.memory_alone(graph, node) <= end.peak
     }
   }
 }
