@@ -1,20 +1,22 @@
 # Notes
 
 ## Open questions about the spec
-- **What is "worse than my order" once values have to be moved?** More traffic. The plan with less traffic wins, even if another has a lower peak, since both are within the limit.
-- **Which is "the order that it picks without a limit" when I supply one?** The one that `improve` picks for my order and budget, and not the one that `plan` picks. Trying both would take a second search, and so twice the budget.
+- **What if an early load would break my limit?** It stays where it is, since rule 8 outranks moving it. With a limit of 15, a value of size 10 can't be loaded ahead of a run that takes 8. Making room would change the traffic (rule 11), and refusing would break rule 10.
+- **Which loads move, if a run has room for only some?** Each that fits beside those that have already moved, taken in the plan's order. So a small load can overtake a large one that has to stay.
 
 ## Rules that must always hold
 1. Every node runs exactly once, and only after all of its inputs.
 2. No value is released before its last use, and every value that I didn't request is released as soon as that use is over.
 3. An output that I requested is never released.
 4. Replaying the steps gives exactly the reported peak, and the reported values are the ones that are alive at that moment. With a limit, both count only what's in memory, and the replay also gives exactly the reported totals.
-5. The plan is never worse than a valid order that I supplied.
+5. The plan is never worse than a valid order that I supplied. Once values have to be moved, worse means more traffic, and not a higher peak.
 6. A plan is called optimal only after a completed search, and then no valid order has a lower peak. A plan that moves a value is never called optimal.
 7. The search stays within the budget that I gave it.
 8. Replaying a plan never uses more memory than my limit.
 9. No value is lost: each is in memory whenever it's read, and every requested output is in memory at the end.
 10. A limit that can be met is never refused.
+11. Asking for early loads never changes the order of the runs, or how much is written or read.
+12. If I don't ask for early loads, they make no difference at all to my plan.
 
 ## Other rules
 - Every node runs, even if no requested output depends on it, since it may be there for its effect.
@@ -33,9 +35,16 @@ With a memory limit:
 - If the plan that I'd get without the limit fits, I get that plan, with nothing moved.
 - A limit is refused exactly when it's below one node's inputs, output and scratch space together, or below all the requested outputs together. The error gives the least limit that would work, and the lowest-numbered node that needs that much, or else the requested outputs.
 - A limit can be any Int, since a node can need more than the largest size. One below 0 is refused like any other that's too low, even for an empty graph.
-- Between two runs come the releases, then spills and evictions, then loads. A value is put out just before the run that needs its room. It's loaded just before a run that reads it, or after the last run if it's requested.
+- Between two runs come the releases, then spills and evictions, then loads. A value is put out just before the run that needs its room. Unless I ask for early loads, it's loaded just before a run that reads it, or after the last run if it's requested.
 - A stored copy stays until its value is released, so no value is spilled twice.
 - The peak's step is the first run or load that reaches it.
 - No trip is needless: keeping any one value in memory, from a spill or eviction to its next load, would break the limit.
 - Traffic, which is what's written plus what's read, is no more than under either hand rule for the same order. Until the next run fits, those put out a value that it doesn't read: the one that's next needed latest (the end counts as a use of requested outputs), or the smallest. Ties go to the lowest id.
-- Where the package chooses the order, traffic is no more than if it had kept my order, the order as added, or the order that it picks without a limit. Ties in traffic go to my order, then to the order as added.
+- Where the package chooses the order, traffic is no more than if it had kept my order, the order as added, or the order that it picks without a limit, which is `improve`'s if I supplied one. Ties in traffic go to my order, then to the order as added.
+
+With early loads:
+- I get the plan that I'd get without them, with each load moved one run earlier if that run has room for it. A load that stays comes before any that have moved up behind it.
+- A load that moves goes directly before the last run that came ahead of it, after the releases, spills and evictions that come before that run. Loads that move together keep their order, and those of requested outputs at the end move too.
+- The runs, releases, spills and evictions stay as they are, and so do the totals and the most storage in use.
+- A value is in memory from its load step on. The peak, its step and the values alive at it describe the new steps.
+- A plan with no loads is unchanged, and so is whether it's called optimal.
