@@ -12,6 +12,7 @@ import ./src/greedy { Preference, greedy_order }
 import ./src/limited_plans { is_unmoved, unmoved }
 import ./src/limited_replays { cannot_be_met, stays_within }
 import ./src/limits { check_limit, is_enough, names_least_limit }
+import ./src/loading { load_early }
 import ./src/memory { peak_of }
 import ./src/optimality { no_order_below }
 import ./src/orders { check_order, is_first_mistake, is_valid_order, order_as_added }
@@ -89,9 +90,14 @@ pub fn plan_in_order(graph: Graph, order: [NodeId]) -> Plan fails OrderError use
 }
 
 // Like `plan`, but moves values to storage and back if that's what it takes to keep memory within
-// the limit.
-pub fn plan_within(graph: Graph, limit: Int, budget: Size = default_budget) -> LimitedPlan
-    fails LimitError uses nothing {
+// the limit. With `early_loads`, each load comes one run sooner if that run has room for it, so you
+// can read the value in the background. Wait for it before a run that reads it, and at the end.
+pub fn plan_within(
+  graph: Graph,
+  limit: Int,
+  budget: Size = default_budget,
+  early_loads: Bool = false,
+) -> LimitedPlan fails LimitError uses nothing {
   claim succeeds == is_enough(graph, limit)
   claim if fails error {
     names_least_limit(graph, error) and cannot_be_met(graph, limit)
@@ -102,7 +108,8 @@ pub fn plan_within(graph: Graph, limit: Int, budget: Size = default_budget) -> L
 
   // None of these orders fits as it is, so `fit` gives the plan that keeping it would.
   claim if succeeds and plan(graph, budget).peak > limit {
-    keeps_or_moves_less(result, fit(graph, order_as_added(graph), limit))
+    as_added = fit(graph, order_as_added(graph), limit)
+    keeps_or_moves_less(result, time_loads(graph, as_added, limit, early_loads))
       and moves_no_more(result, fit(graph, plan(graph, budget).order, limit))
   }
 
@@ -114,7 +121,8 @@ pub fn plan_within(graph: Graph, limit: Int, budget: Size = default_budget) -> L
   check_limit(graph, limit)
   unlimited = plan(graph, budget)
   if unlimited.peak <= limit { return as_it_is(graph, unlimited) }
-  fit_lightest(graph, order_as_added(graph), unlimited.order, limit)
+  fitted = fit_lightest(graph, order_as_added(graph), unlimited.order, limit)
+  time_loads(graph, fitted, limit, early_loads)
 }
 
 // Like `improve`, within a limit. If values have to be moved, it keeps your order unless it finds
@@ -124,6 +132,7 @@ pub fn improve_within(
   order: [NodeId],
   limit: Int,
   budget: Size = default_budget,
+  early_loads: Bool = false,
 ) -> LimitedPlan fails OrderError | LimitError uses nothing {
   claim succeeds == (is_valid_order(graph, order) and is_enough(graph, limit))
   claim if fails OrderError(error) { is_first_mistake(graph, order, error) }
@@ -137,8 +146,8 @@ pub fn improve_within(
   }
 
   claim if succeeds and improve(graph, order, budget).peak > limit {
-    as_added = fit(graph, order_as_added(graph), limit)
-    keeps_or_moves_less(result, fit(graph, order, limit))
+    as_added = time_loads(graph, fit(graph, order_as_added(graph), limit), limit, early_loads)
+    keeps_or_moves_less(result, time_loads(graph, fit(graph, order, limit), limit, early_loads))
       and (result.order == order or keeps_or_moves_less(result, as_added))
       and moves_no_more(result, as_added)
       and moves_no_more(result, fit(graph, improve(graph, order, budget).order, limit))
@@ -153,12 +162,16 @@ pub fn improve_within(
   check_limit(graph, limit)
   unlimited = improve(graph, order, budget)
   if unlimited.peak <= limit { return as_it_is(graph, unlimited) }
-  fit_lightest(graph, order, unlimited.order, limit)
+  time_loads(graph, fit_lightest(graph, order, unlimited.order, limit), limit, early_loads)
 }
 
 // Like `plan_in_order`, within a limit.
-pub fn plan_in_order_within(graph: Graph, order: [NodeId], limit: Int) -> LimitedPlan
-    fails OrderError | LimitError uses nothing {
+pub fn plan_in_order_within(
+  graph: Graph,
+  order: [NodeId],
+  limit: Int,
+  early_loads: Bool = false,
+) -> LimitedPlan fails OrderError | LimitError uses nothing {
   claim succeeds == (is_valid_order(graph, order) and is_enough(graph, limit))
   claim if fails OrderError(error) { is_first_mistake(graph, order, error) }
   claim if fails LimitError(error) {
@@ -173,14 +186,18 @@ pub fn plan_in_order_within(graph: Graph, order: [NodeId], limit: Int) -> Limite
     only_moves_if_needed(result, plan_in_order(graph, order), limit)
   }
 
-  claim if succeeds and peak_of(graph, order) > limit { result == fit(graph, order, limit) }
+  claim if succeeds and peak_of(graph, order) > limit {
+    result == time_loads(graph, fit(graph, order, limit), limit, early_loads)
+  }
+
   claim never uses search_below
   claim terminates
 
   unlimited = plan_in_order(graph, order)
   proof limited_replays.too_little_cannot_be_met(graph, limit)
   check_limit(graph, limit)
-  if unlimited.peak <= limit { as_it_is(graph, unlimited) } else { fit(graph, order, limit) }
+  if unlimited.peak <= limit { return as_it_is(graph, unlimited) }
+  time_loads(graph, fit(graph, order, limit), limit, early_loads)
 }
 
 // What every plan with a limit promises.
@@ -337,4 +354,13 @@ fn fit_lightest(graph: Graph, preferred: [NodeId], lowest: [NodeId], limit: Int)
   if as_added != preferred { best = lighter(best, fit(graph, as_added, limit)) }
   if lowest != preferred and lowest != as_added { best = lighter(best, fit(graph, lowest, limit)) }
   best
+}
+
+fn time_loads(
+  graph: Graph,
+  take fitted: LimitedPlan,
+  limit: Int,
+  early_loads: Bool,
+) -> LimitedPlan {
+  if early_loads { load_early(graph, fitted, limit) } else { fitted }
 }

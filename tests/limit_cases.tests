@@ -5,17 +5,17 @@ import ../lowmem {
   plan, plan_in_order_within, plan_within,
 }
 
-fn as_added(graph: Graph) -> List<NodeId> { List.filled_by(graph.nodes.size, id => id) }
+pub fn as_added(graph: Graph) -> List<NodeId> { List.filled_by(graph.nodes.size, id => id) }
 
 fn kept(graph: Graph, limit: Int) -> LimitedPlan {
   plan_in_order_within(graph, as_added(graph), limit)
 }
 
-fn totals(planned: LimitedPlan) -> (i128, i128, Int) {
+pub fn totals(planned: LimitedPlan) -> (i128, i128, Int) {
   (planned.total_written, planned.total_read, planned.peak_storage)
 }
 
-fn stamped_photo() -> Graph {
+pub fn stamped_photo() -> Graph {
   var graph = Graph.new()
   photo = graph.add(48)
   logo = graph.add(20)

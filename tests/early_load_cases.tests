@@ -1,0 +1,196 @@
+// Worked examples of starting loads one run early.
+
+import ../lowmem {
+  Graph, LimitError, LimitedPlan, improve_within, plan_in_order_within, plan_within,
+}
+import ./limit_cases { as_added, stamped_photo, totals }
+
+fn kept_early(graph: Graph, limit: Int) -> LimitedPlan {
+  plan_in_order_within(graph, as_added(graph), limit, early_loads: true)
+}
+
+fn early_each_way(graph: Graph, limit: Int) -> List<LimitedPlan> {
+  [
+    plan_within(graph, limit, early_loads: true),
+    improve_within(graph, as_added(graph), limit, early_loads: true),
+    kept_early(graph, limit),
+  ]
+}
+
+// Node 0 has to make way for node 1, and isn't read until after node 2, which has this scratch.
+fn delayed_read(scratch_size: Size) -> Graph {
+  var graph = Graph.new()
+  source = graph.add(10)
+  _ = graph.add(0, scratch_size: 15)
+  other = graph.add(2, scratch_size: scratch_size)
+  graph.request(graph.add(1, [source, other]))
+  graph
+}
+
+test "a load comes one run sooner, but only if that's asked for" {
+  graph = delayed_read(scratch_size: 0)
+  early = kept_early(graph, 15)
+  expect early.steps == [
+    :run(0),
+    :spill(0),
+    :run(1),
+    :release(1),
+    :load(0),
+    :run(2),
+    :run(3),
+    :release(0),
+    :release(2),
+  ]
+  expect early.peak == 15 and early.peak_step == 2 and early.alive_at_peak == [1]
+  expect totals(early) == (10, 10, 10)
+
+  late = plan_in_order_within(graph, as_added(graph), 15)
+  expect late.steps == early.steps[..4] + [:run(2), :load(0)] + early.steps[6..]
+}
+
+test "an early load can raise the peak, as far as the limit" {
+  (graph, limit) = (delayed_read(scratch_size: 6), each(20, 18))
+  early = kept_early(graph, limit)
+  expect early.steps == kept_early(delayed_read(scratch_size: 0), 15).steps
+  expect early.peak == 18 and early.peak_step == 5 and early.alive_at_peak == [0, 2]
+  expect totals(early) == (10, 10, 10)
+
+  late = plan_in_order_within(graph, as_added(graph), limit)
+  expect late.peak == 15 and late.peak_step == 2
+}
+
+test "a load stays where it is if the run before it has no room" {
+  (graph, limit) = (delayed_read(scratch_size: 6), each(17, 15))
+  expect kept_early(graph, limit) == plan_in_order_within(graph, as_added(graph), limit)
+}
+
+test "a requested output is loaded before the last run" {
+  var graph = Graph.new()
+  first = graph.add(10)
+  hungry = graph.add(0, [graph.add(0, [first])], scratch_size: 15)
+  graph.request(graph.add(3, [hungry]))
+  graph.request(first)
+
+  for early in early_each_way(graph, 15) {
+    expect early.steps
+      == [:run(0), :run(1), :spill(0), :run(2), :release(1), :load(0), :run(3), :release(2)]
+    expect early.peak == 15 and early.peak_step == 3 and early.alive_at_peak == [1, 2]
+    expect not early.is_optimal
+  }
+}
+
+test "a requested output that made way for the last run is still loaded after it" {
+  var graph = Graph.new()
+  for _ in 0..2 { graph.request(graph.add(10, scratch_size: 5)) }
+
+  for early in early_each_way(graph, 20) {
+    expect early.steps == [:run(0), :spill(0), :run(1), :load(0)]
+  }
+
+  expect kept_early(graph, 19) fails LimitError { least_limit: 20, needed_by: :requested_outputs }
+}
+
+test "loads that move together keep their order, and an evicted value's load moves too" {
+  var graph = Graph.new()
+  first = graph.add(4)
+  second = graph.add(5)
+  _ = graph.add(0, scratch_size: 15)
+  _ = graph.add(0)
+  _ = graph.add(0, [first, second])
+  _ = graph.add(0, scratch_size: 15)
+  _ = graph.add(0)
+  _ = graph.add(0, [second])
+
+  early = kept_early(graph, 15)
+  expect early.steps == [
+    :run(0),
+    :run(1),
+    :spill(1),
+    :spill(0),
+    :run(2),
+    :release(2),
+    :load(0),
+    :load(1),
+    :run(3),
+    :release(3),
+    :run(4),
+    :release(0),
+    :release(4),
+    :evict(1),
+    :run(5),
+    :release(5),
+    :load(1),
+    :run(6),
+    :release(6),
+    :run(7),
+    :release(1),
+    :release(7),
+  ]
+  expect totals(early) == (9, 14, 9)
+}
+
+test "an early load comes after the spills that make room for the run" {
+  var graph = Graph.new()
+  small = graph.add(2)
+  _ = graph.add(0, scratch_size: 15)
+  large = graph.add(10)
+  _ = graph.add(0, scratch_size: 10)
+  _ = graph.add(0, [small])
+  _ = graph.add(0, [large])
+
+  early = kept_early(graph, 15)
+  expect early.steps == [
+    :run(0),
+    :spill(0),
+    :run(1),
+    :release(1),
+    :run(2),
+    :spill(2),
+    :load(0),
+    :run(3),
+    :release(3),
+    :load(2),
+    :run(4),
+    :release(0),
+    :release(4),
+    :run(5),
+    :release(2),
+    :release(5),
+  ]
+  expect totals(early) == (12, 12, 12)
+}
+
+test "if a run has room for only some loads, each that still fits moves" {
+  var graph = Graph.new()
+  values = [graph.add(4), graph.add(5), graph.add(2)]
+  _ = graph.add(0, scratch_size: 15)
+  _ = graph.add(0, scratch_size: 9)
+  _ = graph.add(0, values)
+
+  expect kept_early(graph, 15).steps[8..14]
+    == [:load(0), :load(2), :run(4), :release(4), :load(1), :run(5)]
+}
+
+test "a load that stays comes before one that has moved up behind it" {
+  var graph = Graph.new()
+  first = graph.add(4)
+  second = graph.add(5)
+  _ = graph.add(0, scratch_size: 15)
+  _ = graph.add(0, [second])
+  _ = graph.add(0, [first])
+
+  expect kept_early(graph, 15).steps[4..9]
+    == [:run(2), :release(2), :load(second), :load(first), :run(3)]
+}
+
+test "a plan with no loads is unchanged, and still optimal" {
+  early = plan_within(stamped_photo(), 84, early_loads: true)
+  expect early == plan_within(stamped_photo(), 84)
+  expect early.order == [0, 2, 1, 3] and totals(early) == (0, 0, 0) and early.is_optimal
+}
+
+test "an empty graph gets an empty plan" {
+  for early in early_each_way(Graph.new(), 0) {
+    expect early.steps.is_empty() and early.peak == 0 and early.peak_step is none
+  }
+}
