@@ -1,7 +1,7 @@
 // A slow, plain model of the rules for a memory limit. Like model.tests, it shares no code with the
 // package.
 
-import ../lowmem { LimitError, LimitedPlan }
+import ../lowmem { LimitError, LimitedPlan, LimitedStep }
 import ./model { Job, ids, is_needed_after }
 
 fn size_of(jobs: [Job], values: [Int]) -> Int { values.sum(value => Int(jobs[value].size)) }
@@ -57,9 +57,19 @@ pub fn traffic_by_hand(jobs: [Job], order: [Int], limit: Int, rule: HandRule) ->
   traffic + size_of(jobs, requested(jobs).filter(value => not in_memory.has(value)))
 }
 
+// The values that the run at this position reads, or that are wanted at the end.
+fn wanted_at(jobs: [Job], order: [Int], at: Int) -> List<Int> {
+  if order.get(at) is some(id) { jobs[id].inputs } else { requested(jobs) }
+}
+
 // Carries out the steps, and expects all that a plan promises about them. Returns the memory that's
 // in use at each step.
-pub fn expect_replays_within(jobs: [Job], plan: LimitedPlan, limit: Int) -> List<Int> {
+pub fn expect_replays_within(
+  jobs: [Job],
+  plan: LimitedPlan,
+  limit: Int,
+  early_loads: Bool = false,
+) -> List<Int> {
   var ran = List<Int>(), in_memory = List<Int>(), stored = List<Int>(), in_use = List<Int>()
   var peak = 0, peak_step: Size? = none, alive_at_peak = List<Int>()
   var written = List<Int>(), loaded = List<Int>(), peak_storage = 0
@@ -95,13 +105,8 @@ pub fn expect_replays_within(jobs: [Job], plan: LimitedPlan, limit: Int) -> List
       }
       :load(value) => {
         expect stored.has(value) and not in_memory.has(value)
-        wanted = if plan.order.get(ran.size) is some(id) {
-          jobs[id].inputs
-        } else {
-          requested(jobs)
-        }
-
-        expect wanted.has(value)
+        expect wanted_at(jobs, plan.order, ran.size).has(value)
+          or (early_loads and wanted_at(jobs, plan.order, ran.size + 1).has(value))
         in_memory.push(value)
         loaded.push(value)
       }
@@ -136,4 +141,49 @@ pub fn expect_no_needless_trip(jobs: [Job], plan: LimitedPlan, in_use: [Int], li
       })
     }
   }
+}
+
+// Tries each load in turn directly before the last run ahead of it, and leaves it there if the
+// steps can then still be carried out within the limit.
+pub fn with_early_loads(jobs: [Job], steps: [LimitedStep], limit: Int) -> List<LimitedStep> {
+  var moved = copy steps
+  for at, step in steps {
+    if step is not :load(_) { continue }
+    run_at = moved[..at].find_last_where(other => other is :run(_)) else panic("a run comes first")
+    tried = moved[..run_at] + [step] + moved[run_at..at] + moved[at + 1..]
+    if can_carry_out(jobs, tried, limit) { moved = tried }
+  }
+
+  moved
+}
+
+fn can_carry_out(jobs: [Job], steps: [LimitedStep], limit: Int) -> Bool {
+  var in_memory = List<Int>()
+  for step in steps {
+    match step {
+      :load(value) if in_memory.has(value) => return false
+      :run(value) | :load(value) => in_memory.push(value)
+      :release(value) | :spill(value) | :evict(value) => in_memory.retain(other => other != value)
+    }
+
+    scratch = if step is :run(id) { jobs[id].scratch } else { 0 }
+    if size_of(jobs, in_memory) + scratch > limit { return false }
+  }
+
+  true
+}
+
+// A program that reads in the background only has to wait at a run that reads the value, and at the
+// end.
+pub fn expect_no_other_wait(jobs: [Job], steps: [LimitedStep]) {
+  var reading = List<Int>()
+  for step in steps {
+    match step {
+      :load(value) => reading.push(value)
+      :run(id) => reading.retain(value => not jobs[id].inputs.has(value))
+      :release(value) | :spill(value) | :evict(value) => expect not reading.has(value)
+    }
+  }
+
+  expect reading.all(value => jobs[value].is_requested)
 }

@@ -5,7 +5,8 @@ import ../lowmem {
   plan_in_order_within, plan_within,
 }
 import ./limit_model {
-  HandRule, expect_no_needless_trip, expect_replays_within, refusal, traffic_by_hand,
+  HandRule, expect_no_needless_trip, expect_no_other_wait, expect_replays_within, refusal,
+  traffic_by_hand, with_early_loads,
 }
 import ./model { Job, graph_of, ids, random_jobs, random_order }
 
@@ -94,6 +95,32 @@ test "a chosen order has the least traffic of mine, the one as added and the one
         expect chosen == lightest_kept(graph, [order, ids(jobs), improved.order], limit)
         expect_no_needless_trip(jobs, chosen, expect_replays_within(jobs, chosen, limit), limit)
       }
+    }
+  }
+}
+
+fn expect_only_loads_moved(jobs: [Job], early: LimitedPlan, late: LimitedPlan, limit: Int) {
+  expect early.steps == with_early_loads(jobs, late.steps, limit)
+  expect early.order == late.order and early.is_optimal == late.is_optimal
+  expect (early.total_written, early.total_read) == (late.total_written, late.total_read)
+  expect early.peak_storage == late.peak_storage
+
+  in_use = expect_replays_within(jobs, early, limit, early_loads: true)
+  expect_no_needless_trip(jobs, early, in_use, limit)
+  expect_no_other_wait(jobs, early.steps)
+}
+
+test "asking for early loads moves each load that the limit lets move, and nothing else" {
+  for seed in 0..500 {
+    jobs = jobs_for(seed)
+    (graph, order, budget) = (graph_of(jobs), random_order(jobs, seed), 10_000)
+    for limit in limits_up_to(jobs, plan_in_order(graph, order).peak) {
+      kept = plan_in_order_within(graph, order, limit, early_loads: true)
+      expect_only_loads_moved(jobs, kept, plan_in_order_within(graph, order, limit), limit)
+      planned = plan_within(graph, limit, budget, early_loads: true)
+      expect_only_loads_moved(jobs, planned, plan_within(graph, limit, budget), limit)
+      improved = improve_within(graph, order, limit, budget, early_loads: true)
+      expect_only_loads_moved(jobs, improved, improve_within(graph, order, limit, budget), limit)
     }
   }
 }
