@@ -43,10 +43,13 @@ fn report(shape: Shape, count: Size) {
 fn report_within(graph: Graph) {
   var limit = 0
   _ = lowmem.plan_within(graph, limit) catch error { limit = error.least_limit }
-  start = Clock.monotonic()
-  plan = lowmem.plan_within(graph, limit)
-  time = Clock.monotonic() - start
-  Console.print("  within {limit}: traffic {plan.traffic()}, in {time}")
+  for early_loads in [false, true] {
+    start = Clock.monotonic()
+    plan = lowmem.plan_within(graph, limit, early_loads: early_loads)
+    time = Clock.monotonic() - start
+    loads = if early_loads { ", loading early" } else { "" }
+    Console.print("  within {limit}{loads}: traffic {plan.traffic()}, in {time}")
+  }
 }
 
 fn main() -> u8 {

@@ -1,8 +1,8 @@
 // Plans graphs that are deep enough to overflow a recursion, or wide enough to show up quadratic
-// work, two that the search can only leave by running out of budget, and three that only fit a
-// limit with most of their values in storage.
+// work, two that the search can only leave by running out of budget, three that only fit a limit
+// with most of their values in storage, and one with 25,000 loads that can start early.
 
-import lowmem { Graph, default_budget }
+import lowmem { Graph, LimitedStep, default_budget }
 import tasks
 
 const node_count = 300_000
@@ -60,11 +60,11 @@ fn check_memory(shape: Str, graph: Graph) {
 // No other order would move less, so all three ways of planning have to agree.
 fn check_within(shape: Str, graph: Graph, limit: Int, written: Int, total_read: Int) {
   order = List.filled_by(graph.nodes.size, id => id)
-  plans = [
-    lowmem.plan_within(graph, limit),
-    lowmem.improve_within(graph, order, limit),
-    lowmem.plan_in_order_within(graph, order, limit),
-  ]
+  plans = [false, true].flat_map(early_loads => [
+    lowmem.plan_within(graph, limit, default_budget, early_loads),
+    lowmem.improve_within(graph, order, limit, default_budget, early_loads),
+    lowmem.plan_in_order_within(graph, order, limit, early_loads),
+  ])
 
   for plan in plans {
     Console.print("{shape}: peak {plan.peak}, wrote {plan.total_written}, read {plan.total_read}")
@@ -107,6 +107,28 @@ fn seesaw() -> Graph {
   graph
 }
 
+// In each group of four, the first value makes way for the second node, and the fourth reads it.
+fn check_early_loads() {
+  var graph = Graph.new(), steps = List<LimitedStep>()
+  for _ in 0..25_000 {
+    source = graph.add(10)
+    hungry = graph.add(0, scratch_size: 15)
+    other = graph.add(2)
+    reader = graph.add(1, [source, other])
+    steps.extend([:run(source), :spill(source), :run(hungry), :release(hungry), :load(source)])
+    steps.extend([:run(other), :run(reader), :release(source), :release(other), :release(reader)])
+  }
+
+  order = List.filled_by(graph.nodes.size, id => id)
+  plan = lowmem.plan_in_order_within(graph, order, limit: 15, early_loads: true)
+  Console.print("groups: peak {plan.peak}, wrote {plan.total_written}, read {plan.total_read}")
+  is_right = plan.steps == steps
+    and plan.peak == 15
+    and plan.peak_step == 2
+    and (plan.total_written, plan.total_read, plan.peak_storage) == (250_000, 250_000, 10)
+  if not is_right { fail WrongPlan { shape: "groups" } }
+}
+
 fn main() {
   check("chain", chain(), peak: 2, is_optimal: true)
   check("fan", fan(), peak: 3 * node_count / 2 + 1, is_optimal: true)
@@ -115,4 +137,5 @@ fn main() {
   check_within("training", training_run(), limit: 100, written: 499_910, total_read: 499_910)
   check_within("requests", requests(), limit: 100_000, written: 100_000, total_read: 100_000)
   check_within("seesaw", seesaw(), limit: 10, written: 20, total_read: 999_990)
+  check_early_loads()
 }
