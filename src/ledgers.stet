@@ -3,7 +3,9 @@
 import ./evaluations { Evaluation }
 import ./graphs { Graph, NodeId }
 import ./limited_plans { LimitedPlan, LimitedStep }
-import ./limited_replays { Replay, after_release, after_run, node_of, replay, reports }
+import ./limited_replays {
+  Replay, after_release, after_run, loads_come_last, node_of, replay, reports,
+}
 import ./memory { is_ready, size_fits }
 import ./plans { flagged }
 import ./replays { lists }
@@ -51,8 +53,16 @@ pub spec fn Ledger.has_same_runs_as(self, other: Ledger) -> Bool {
     and @order == other.order
 }
 
+pub spec fn Ledger.has_loads_last(self) -> Bool { loads_come_last(@steps) }
+
+// The loads will still come last, whatever the next step is.
+pub spec fn Ledger.is_before_loads(self) -> Bool {
+  @has_loads_last() and @steps.last() is not some(:load(_))
+}
+
 pub fn Ledger.new(graph: Graph) -> Ledger {
   claim result.evaluation.graph == graph and result.state() == replay(graph, [])
+  claim result.is_before_loads()
 
   Ledger {
     evaluation: Evaluation.new(graph),
@@ -78,6 +88,7 @@ pub fn Ledger.run(edit self, node: NodeId) {
   claim @memory.flags == (old @memory.flags).with_item_at(node, true)
     and @storage.flags == old @storage.flags
   claim @peak <= max(old @peak, @memory.total_size + graph.nodes[node].scratch_size)
+  claim if (old self).has_loads_last() { @is_before_loads() }
 
   proof size_fits(graph, @memory.flags.with_item_at(node, true))
   @evaluation.run(node)
@@ -94,6 +105,7 @@ pub fn Ledger.release(edit self, value: NodeId) {
   claim @has_same_runs_as(old self) and @peak == old @peak
   claim @memory.flags == (old @memory.flags).with_item_at(value, false)
   claim @storage.flags == (old @storage.flags).with_item_at(value, false)
+  claim if (old self).is_before_loads() { @is_before_loads() }
 
   @memory.remove(value)
   @storage.remove(value)
@@ -106,6 +118,7 @@ pub fn Ledger.put_out(edit self, value: NodeId) {
   claim @has_same_runs_as(old self) and @peak == old @peak
   claim @memory.flags == (old @memory.flags).with_item_at(value, false)
   claim @storage.flags == (old @storage.flags).with_item_at(value, true)
+  claim if (old self).is_before_loads() { @is_before_loads() }
 
   @memory.remove(value)
   if @storage.flags[value] {
@@ -125,6 +138,7 @@ pub fn Ledger.load(edit self, value: NodeId) {
   claim @has_same_runs_as(old self) and @peak <= max(old @peak, @memory.total_size)
   claim @memory.flags == (old @memory.flags).with_item_at(value, true)
     and @storage.flags == old @storage.flags
+  claim if (old self).has_loads_last() { @has_loads_last() }
 
   @memory.add(value)
   @total_read += @evaluation.graph.nodes[value].output_size
@@ -137,6 +151,7 @@ pub fn Ledger.into_plan(take self) -> LimitedPlan {
   spec graph = old @evaluation.graph
   claim replay(graph, result.steps) == (old self).state() and reports(graph, result)
   claim not result.is_optimal
+  claim loads_come_last(result.steps) == (old self).has_loads_last()
 
   alive_at_peak = if @peak_step is some(at) {
     in_memory_after(@evaluation.graph, @steps[..at + 1])

@@ -93,6 +93,15 @@ spec fn is_in_storage(steps: [LimitedStep], value: NodeId) -> Bool {
   is_in_storage(steps[..steps.size - 1], value)
 }
 
+// Between two runs, and after the last, no release, spill or eviction follows a load.
+pub spec fn loads_come_last(steps: [LimitedStep]) -> Bool {
+  opaque
+
+  every at in 1..steps.size {
+    if steps[at - 1] is :load(_) { steps[at] is :load(_) | :run(_) }
+  }
+}
+
 // What makes a refusal harmless: no plan, in any order, stays within the limit.
 pub spec fn cannot_be_met(graph: Graph, limit: Int) -> Bool {
   every plan: LimitedPlan {

@@ -5,7 +5,8 @@ import ./graphs { Graph, NodeId, are_ascending }
 import ./ledgers { Ledger }
 import ./limited_plans { LimitedPlan }
 import ./limited_replays {
-  holds_what_is_needed, is_finished, loses_nothing, replays_as_reported, stays_within,
+  holds_what_is_needed, is_finished, loads_come_last, loses_nothing, replays_as_reported,
+  stays_within,
 }
 import ./limits { is_enough }
 import ./memory
@@ -26,6 +27,7 @@ pub spec fn is_fitted(graph: Graph, order: [NodeId], limit: Int, plan: LimitedPl
     and plan.peak <= limit
     and stays_within(graph, plan.steps, limit)
     and loses_nothing(graph, plan.steps)
+    and loads_come_last(plan.steps)
     and not plan.is_optimal
 }
 
@@ -88,6 +90,7 @@ fn follow(graph: Graph, order: [NodeId], limit: Int, uses: Uses, rule: Rule) -> 
 
     invariant ledger.order == order[..at] and done == memory.flags_of(graph, order[..at])
     invariant idle.values.flags == ledger.memory.flags and ledger.peak <= limit
+    invariant ledger.is_before_loads()
 
     // No value is lost: whatever is still needed is in memory or in storage.
     invariant holds_what_is_needed(graph, ledger.state())
@@ -116,6 +119,8 @@ fn prepare(edit ledger: Ledger, edit idle: ValueQueue, node: NodeId, limit: Int)
   proved require memory.is_ready(graph, ledger.evaluation.state(), node)
   proved require holds_what_is_needed(graph, ledger.state())
     and memory.memory_alone(graph, node) <= limit
+  proved require ledger.is_before_loads()
+  claim ledger.has_loads_last()
   claim ledger.has_same_runs_as(old ledger) and idle.values.graph == graph
   claim holds_what_is_needed(graph, ledger.state()) and ledger.peak <= max(old ledger.peak, limit)
   claim ledger.memory.total_size + graph.nodes[node].output_size + graph.nodes[node].scratch_size
@@ -142,6 +147,7 @@ fn prepare(edit ledger: Ledger, edit idle: ValueQueue, node: NodeId, limit: Int)
   while idle.values.total_size > room and idle.pop() is some(value) {
     invariant ledger.has_same_runs_as(old ledger) and ledger.peak == old ledger.peak
     invariant holds_what_is_needed(graph, ledger.state()) and idle.values.graph == graph
+    invariant ledger.is_before_loads()
     invariant every other in 0..graph.nodes.size {
       idle.values.flags[other] == (ledger.memory.flags[other] and not inputs.has(other))
     }
@@ -180,13 +186,13 @@ fn release_or_queue(
   spec graph = old ledger.evaluation.graph
   proved require are_ascending(values, 0, graph.nodes.size)
     and uses.positions.size == graph.nodes.size
-  proved require is_settled_except(ledger, idle.values, values)
+  proved require is_settled_except(ledger, idle.values, values) and ledger.is_before_loads()
   claim ledger.has_same_runs_as(old ledger) and ledger.peak == old ledger.peak
-  claim is_settled_except(ledger, idle.values, [])
+  claim is_settled_except(ledger, idle.values, []) and ledger.is_before_loads()
 
   for index, value in values {
     invariant ledger.has_same_runs_as(old ledger) and ledger.peak == old ledger.peak
-    invariant is_settled_except(ledger, idle.values, values[index..])
+    invariant is_settled_except(ledger, idle.values, values[index..]) and ledger.is_before_loads()
 
     if ledger.evaluation.is_needed(value) {
       trip = Trip { value, next_use: uses.next_after(value, at) }
@@ -218,6 +224,7 @@ fn load_requests(edit ledger: Ledger) {
   proved require every node in 0..graph.nodes.size { ledger.evaluation.state()[node] }
   claim ledger.has_same_runs_as(old ledger) and is_finished(graph, ledger.state())
   claim ledger.peak <= max(old ledger.peak, memory.requested_size(graph))
+  claim if (old ledger).has_loads_last() { ledger.has_loads_last() }
 
   load_missing(edit ledger, flagged(ledger.evaluation.graph.nodes.map(node => node.is_requested)))
   prove ledger.memory.flags == memory.alive(graph, ledger.evaluation.state())
@@ -241,6 +248,7 @@ fn load_missing(edit ledger: Ledger, values: [NodeId]) {
 spec fn has_loaded(before: Ledger, after: Ledger, values: [NodeId]) -> Bool {
   after.has_same_runs_as(before)
     and after.storage.flags == before.storage.flags
+    and (if before.has_loads_last() { after.has_loads_last() })
     and after.peak <= max(before.peak, after.memory.total_size)
     and every value, flag in before.memory.flags {
       after.memory.flags[value] == (flag or values.has(value))
