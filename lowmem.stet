@@ -12,7 +12,7 @@ import ./src/greedy { Preference, greedy_order }
 import ./src/limited_plans { is_unmoved, unmoved }
 import ./src/limited_replays { cannot_be_met, stays_within }
 import ./src/limits { check_limit, is_enough, names_least_limit }
-import ./src/loading { load_early }
+import ./src/loading { differs_only_in_loads, load_early }
 import ./src/memory { peak_of }
 import ./src/optimality { no_order_below }
 import ./src/orders { check_order, is_first_mistake, is_valid_order, order_as_added }
@@ -108,8 +108,7 @@ pub fn plan_within(
 
   // None of these orders fits as it is, so `fit` gives the plan that keeping it would.
   claim if succeeds and plan(graph, budget).peak > limit {
-    as_added = fit(graph, order_as_added(graph), limit)
-    keeps_or_moves_less(result, time_loads(graph, as_added, limit, early_loads))
+    keeps_or_moves_less(result, fit(graph, order_as_added(graph), limit), early_loads)
       and moves_no_more(result, fit(graph, plan(graph, budget).order, limit))
   }
 
@@ -146,9 +145,9 @@ pub fn improve_within(
   }
 
   claim if succeeds and improve(graph, order, budget).peak > limit {
-    as_added = time_loads(graph, fit(graph, order_as_added(graph), limit), limit, early_loads)
-    keeps_or_moves_less(result, time_loads(graph, fit(graph, order, limit), limit, early_loads))
-      and (result.order == order or keeps_or_moves_less(result, as_added))
+    as_added = fit(graph, order_as_added(graph), limit)
+    keeps_or_moves_less(result, fit(graph, order, limit), early_loads)
+      and (result.order == order or keeps_or_moves_less(result, as_added, early_loads))
       and moves_no_more(result, as_added)
       and moves_no_more(result, fit(graph, improve(graph, order, budget).order, limit))
   }
@@ -187,7 +186,7 @@ pub fn plan_in_order_within(
   }
 
   claim if succeeds and peak_of(graph, order) > limit {
-    result == time_loads(graph, fit(graph, order, limit), limit, early_loads)
+    keeps(result, fit(graph, order, limit), early_loads)
   }
 
   claim never uses search_below
@@ -217,9 +216,14 @@ spec fn moves_no_more(candidate: LimitedPlan, other: LimitedPlan) -> Bool {
   candidate.total_written + candidate.total_read <= other.total_written + other.total_read
 }
 
+// The plan is the other one, though its loads may have moved if that was asked for.
+spec fn keeps(candidate: LimitedPlan, other: LimitedPlan, early_loads: Bool) -> Bool {
+  if early_loads { differs_only_in_loads(candidate, other) } else { candidate == other }
+}
+
 // The plan only departs from the other for less traffic, so the other wins a tie.
-spec fn keeps_or_moves_less(candidate: LimitedPlan, other: LimitedPlan) -> Bool {
-  candidate == other or not moves_no_more(other, candidate)
+spec fn keeps_or_moves_less(candidate: LimitedPlan, other: LimitedPlan, early_loads: Bool) -> Bool {
+  keeps(candidate, other, early_loads) or not moves_no_more(other, candidate)
 }
 
 // What every plan promises.
@@ -343,10 +347,10 @@ fn fit_lightest(graph: Graph, preferred: [NodeId], lowest: [NodeId], limit: Int)
   proved require is_valid_order(graph, preferred) and is_valid_order(graph, lowest)
   proved require is_enough(graph, limit)
   claim is_fitted(graph, result.order, limit, result)
-  claim keeps_or_moves_less(result, fit(graph, preferred, limit))
+  claim keeps_or_moves_less(result, fit(graph, preferred, limit), early_loads: false)
   claim moves_no_more(result, fit(graph, order_as_added(graph), limit))
   claim result.order == preferred
-    or keeps_or_moves_less(result, fit(graph, order_as_added(graph), limit))
+    or keeps_or_moves_less(result, fit(graph, order_as_added(graph), limit), early_loads: false)
   claim moves_no_more(result, fit(graph, lowest, limit))
 
   as_added = order_as_added(graph)
@@ -362,5 +366,8 @@ fn time_loads(
   limit: Int,
   early_loads: Bool,
 ) -> LimitedPlan {
+  proved require is_fitted(graph, fitted.order, limit, fitted)
+  claim is_fitted(graph, result.order, limit, result) and keeps(result, old fitted, early_loads)
+
   if early_loads { load_early(graph, fitted, limit) } else { fitted }
 }

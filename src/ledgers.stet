@@ -14,7 +14,7 @@ import ./value_sets { ValueSet }
 pub type Ledger {
   pub readonly evaluation: Evaluation,
   pub readonly order: List<NodeId>,
-  steps: List<LimitedStep>,
+  pub readonly steps: List<LimitedStep>,
   pub readonly memory: ValueSet,
   pub readonly storage: ValueSet,
   pub readonly peak: Int,
@@ -62,7 +62,7 @@ pub spec fn Ledger.is_before_loads(self) -> Bool {
 
 pub fn Ledger.new(graph: Graph) -> Ledger {
   claim result.evaluation.graph == graph and result.state() == replay(graph, [])
-  claim result.is_before_loads()
+  claim result.steps.is_empty() and result.is_before_loads()
 
   Ledger {
     evaluation: Evaluation.new(graph),
@@ -85,6 +85,7 @@ pub fn Ledger.run(edit self, node: NodeId) {
   claim @evaluation.graph == old @evaluation.graph
   claim @evaluation.state() == (old @evaluation).state().with_item_at(node, true)
   claim @order == old @order + [node]
+  claim @steps == old @steps + [:run(node)]
   claim @memory.flags == (old @memory.flags).with_item_at(node, true)
     and @storage.flags == old @storage.flags
   claim @peak <= max(old @peak, @memory.total_size + graph.nodes[node].scratch_size)
@@ -105,6 +106,7 @@ pub fn Ledger.release(edit self, value: NodeId) {
   claim @has_same_runs_as(old self) and @peak == old @peak
   claim @memory.flags == (old @memory.flags).with_item_at(value, false)
   claim @storage.flags == (old @storage.flags).with_item_at(value, false)
+  claim @steps == old @steps + [:release(value)]
   claim if (old self).is_before_loads() { @is_before_loads() }
 
   @memory.remove(value)
@@ -118,6 +120,8 @@ pub fn Ledger.put_out(edit self, value: NodeId) {
   claim @has_same_runs_as(old self) and @peak == old @peak
   claim @memory.flags == (old @memory.flags).with_item_at(value, false)
   claim @storage.flags == (old @storage.flags).with_item_at(value, true)
+  claim @steps
+    == old @steps + [if (old @storage.flags)[value] { :evict(value) } else { :spill(value) }]
   claim if (old self).is_before_loads() { @is_before_loads() }
 
   @memory.remove(value)
@@ -138,6 +142,7 @@ pub fn Ledger.load(edit self, value: NodeId) {
   claim @has_same_runs_as(old self) and @peak <= max(old @peak, @memory.total_size)
   claim @memory.flags == (old @memory.flags).with_item_at(value, true)
     and @storage.flags == old @storage.flags
+  claim @steps == old @steps + [:load(value)]
   claim if (old self).has_loads_last() { @has_loads_last() }
 
   @memory.add(value)
@@ -151,7 +156,7 @@ pub fn Ledger.into_plan(take self) -> LimitedPlan {
   spec graph = old @evaluation.graph
   claim replay(graph, result.steps) == (old self).state() and reports(graph, result)
   claim not result.is_optimal
-  claim loads_come_last(result.steps) == (old self).has_loads_last()
+  claim result.steps == old @steps
 
   alive_at_peak = if @peak_step is some(at) {
     in_memory_after(@evaluation.graph, @steps[..at + 1])

@@ -1,16 +1,52 @@
 // Moves a plan's loads one run earlier, so that a value can be read while that run works.
 
+part proofs/loading
+
 import ./graphs { Graph, NodeId }
 import ./ledgers { Ledger }
 import ./limited_plans { LimitedPlan, LimitedStep }
+import ./limited_replays { loads_come_last, node_of, replay, stays_within }
+import ./memory { size_of }
+import ./spilling { is_fitted }
+
+// The plans agree on all but where their loads are, and what that does to the peak.
+pub spec fn differs_only_in_loads(a: LimitedPlan, b: LimitedPlan) -> Bool {
+  a.order == b.order
+    and without_loads(a.steps) == without_loads(b.steps)
+    and a.total_written == b.total_written
+    and a.total_read == b.total_read
+    and a.peak_storage == b.peak_storage
+    and a.is_optimal == b.is_optimal
+}
+
+spec fn without_loads(steps: [LimitedStep]) -> [LimitedStep] {
+  opaque
+
+  steps.filter(step => step is not :load(_))
+}
 
 // Writes the steps down again, with each load ahead of the run before it, if that run has room.
 pub fn load_early(graph: Graph, plan: LimitedPlan, limit: Int) -> LimitedPlan {
+  proved require is_fitted(graph, plan.order, limit, plan)
+  claim is_fitted(graph, plan.order, limit, result) and differs_only_in_loads(result, plan)
+  claim never panics
+  claim terminates
+
   var ledger = Ledger.new(graph)
+  proof limited_replays.peak_covers_each_step(graph, plan.steps)
   for at, step in plan.steps {
+    invariant ledger.evaluation.graph == graph and ledger.peak <= limit
+    invariant is_ahead(graph, ledger.steps, plan.steps[..at], plan.steps[at..])
+    invariant ledger.has_loads_last()
+    invariant ledger.is_before_loads() or (at > 0 and plan.steps[at - 1] is :load(_))
+
+    spec before = ledger.steps
+    proof can_take_step(graph, before, plan.steps, at, limit)
     match step {
       :run(node) => {
         load_ahead_of(edit ledger, node, plan.steps[at + 1..], limit)
+        proof run_stays_ahead(graph, ledger.steps, before, plan.steps, at)
+        proof memory.size_with_flag(graph, ledger.memory.flags, node, true)
         ledger.run(node)
       }
       :release(value) => ledger.release(value)
@@ -19,18 +55,39 @@ pub fn load_early(graph: Graph, plan: LimitedPlan, limit: Int) -> LimitedPlan {
     }
   }
 
-  ledger.into_plan()
+  proof is_level(graph, ledger.steps, plan.steps, [])
+  early = ledger.into_plan()
+  proof limited_replays.sound_plan_does_no_harm(graph, early)
+  early
 }
 
 // Of the loads between a node's run and the next one, makes those that leave room for it to run.
 fn load_ahead_of(edit ledger: Ledger, node: NodeId, later: [LimitedStep], limit: Int) {
+  spec graph = old ledger.evaluation.graph
+  proved require graph.is_node(node) and has_room(graph, ledger.memory.flags, node, limit)
+  proved require every step in later { graph.is_node(node_of(step)) }
+  proved require ledger.peak <= limit and ledger.has_loads_last()
+  claim ledger.has_same_runs_as(old ledger)
+    and is_ahead(graph, ledger.steps, old ledger.steps, later)
+  claim has_room(graph, ledger.memory.flags, node, limit)
+  claim ledger.peak <= limit and ledger.has_loads_last()
+
   nodes = ledger.evaluation.graph.nodes
   room = limit - nodes[node].output_size - nodes[node].scratch_size
-  for step in later {
+  for at, step in later {
+    invariant ledger.has_same_runs_as(old ledger) and ledger.memory.total_size <= room
+    invariant ledger.peak <= limit and ledger.has_loads_last()
+    invariant is_ahead(graph, ledger.steps, old ledger.steps, later)
+    invariant every value in 0..nodes.size {
+      if is_due(later[at..], value) { is_due(later, value) }
+    }
+
     if step is :run(_) { return }
 
     // A load can't go ahead of the spill or eviction that it undoes.
+    proof what_is_due(graph, later, at)
     if step is :load(value) and ledger.storage.flags[value] and not ledger.memory.flags[value] {
+      proof load_gets_ahead(graph, ledger.steps, old ledger.steps, later, step)
       if nodes[value].output_size <= room - ledger.memory.total_size { ledger.load(value) }
     }
   }

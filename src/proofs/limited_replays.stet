@@ -49,7 +49,7 @@ pub proof fn sound_plan_does_no_harm(graph: Graph, plan: LimitedPlan) {
   sound_steps_find_their_values(graph, plan.steps)
 }
 
-proof fn peak_covers_each_step(graph: Graph, steps: [LimitedStep]) {
+pub proof fn peak_covers_each_step(graph: Graph, steps: [LimitedStep]) {
   require replay(graph, steps).is_sound
 
   spec end = replay(graph, steps)

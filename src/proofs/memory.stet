@@ -20,6 +20,15 @@ pub proof fn size_with_flag(graph: Graph, flags: [Bool], value: NodeId, flag: Bo
       - (if flags[value] { graph.nodes[value].output_size } else { 0 })
 }
 
+pub proof fn size_of_part(graph: Graph, fewer: [Bool], more: [Bool]) {
+  require fewer.size == graph.nodes.size and more.size == fewer.size
+  require every value, flag in fewer {
+    if flag { more[value] }
+  }
+
+  claim size_of(graph, fewer) <= size_of(graph, more)
+}
+
 // If only some values' flags differ, those account for the difference in size.
 pub proof fn size_differs_among(graph: Graph, a: [Bool], b: [Bool], values: [NodeId]) {
   require a.size == graph.nodes.size and b.size == a.size and are_ascending(values, 0, a.size)
