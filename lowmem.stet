@@ -10,7 +10,7 @@ import ./src/depth_first { depth_first_order }
 import ./src/graphs
 import ./src/greedy { Preference, greedy_order }
 import ./src/limited_plans { is_unmoved, unmoved }
-import ./src/limited_replays { cannot_be_met, stays_within }
+import ./src/limited_replays { cannot_be_met, loads_come_last, stays_within }
 import ./src/limits { check_limit, is_enough, names_least_limit }
 import ./src/loading { differs_only_in_loads, load_early }
 import ./src/memory { peak_of }
@@ -205,6 +205,7 @@ spec fn is_right_within(graph: Graph, limit: Int, candidate: LimitedPlan) -> Boo
     and candidate.peak <= limit
     and stays_within(graph, candidate.steps, limit)
     and limited_replays.loses_nothing(graph, candidate.steps)
+    and loads_come_last(candidate.steps)
     and if candidate.is_optimal { no_order_below(graph, candidate.peak) }
 }
 
@@ -333,6 +334,7 @@ fn as_it_is(graph: Graph, take unlimited: Plan) -> LimitedPlan {
   claim is_unmoved(result, old unlimited) and limited_replays.replays_as_reported(graph, result)
   claim stays_within(graph, result.steps, result.peak)
     and limited_replays.loses_nothing(graph, result.steps)
+    and loads_come_last(result.steps)
 
   spec original = unlimited
   limited = unmoved(unlimited)
