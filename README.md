@@ -81,6 +81,55 @@ fn read_from(place: Map<Int, Text>, value: Int) -> Text {
 
 Requested outputs are all in memory at the end. One that was spilled still has its stored copy, which is yours to delete.
 
+## Starting loads early
+
+A load normally comes just before the run that reads it, so your machine waits for it. Pass `early_loads: true` to any of the three calls with a limit, and you get the same plan with its loads one run sooner. Then you can read each value in the background while that run works.
+
+```stet
+import local/lowmem
+
+fn main() {
+  var graph = lowmem.Graph.new()
+  photo = graph.add(10)
+  cleanup = graph.add(0, scratch_size: 15)
+  logo = graph.add(2)
+  stamped = graph.add(1, inputs: [photo, logo])
+  graph.request(stamped)
+
+  order = [photo, cleanup, logo, stamped]
+  plan = lowmem.plan_in_order_within(graph, order, limit: 15, early_loads: true)
+
+  var reading = Set<Int>(), actions = List<Text>()
+  for step in plan.steps {
+    match step {
+      :load(value) => {
+        reading.add(value)
+        actions.push("start reading {value}")
+      }
+      :run(node) => {
+        for input in graph.nodes[node].inputs {
+          if reading.swap_remove(input) { actions.push("wait for {input}") }
+        }
+
+        actions.push("run {node}")
+      }
+      :release(_) | :spill(_) | :evict(_) => {}  // Carry these out as above.
+    }
+  }
+
+  for output in reading { actions.push("wait for {output}") }
+
+  // Prints "run 0, run 1, start reading 0, run 2, wait for 0, run 3".
+  Console.print(actions.join(", "))
+}
+```
+
+**Wait for a read to finish** before the first run that reads the value, and after the last step for any requested output that's still being read. No other step needs a wait. A spill does have to finish before you go on, since the next steps use its memory.
+
+**The limit still holds, so not every load moves.** A value counts as in memory from its load step on. If the run before a load has no room for it, the load stays where it is, and you wait for all of its read. If there's room for only some loads, they're taken in order, and each that still fits moves. A plan only puts out what it has to, so under a tight limit many loads may stay.
+
+The peak can rise as far as the limit, and `peak`, `peak_step` and `alive_at_peak` describe the new steps. The other steps, the totals and `peak_storage` don't change.
+
 ## The calls
 
 | Call | What it does |
@@ -90,11 +139,11 @@ Requested outputs are all in memory at the end. One that was spilled still has i
 | `plan(graph, budget)` | Finds an order with a low peak. |
 | `improve(graph, order, budget)` | Does the same, but keeps your order unless it finds a lower peak. It fails if your order isn't valid. |
 | `plan_in_order(graph, order)` | Plans the releases for your order, and leaves the order as it is. It fails in the same way. |
-| `plan_within(graph, limit, budget)` | Like `plan`, within a memory limit. It fails if the limit can't be met. |
-| `improve_within(graph, order, limit, budget)` | Like `improve`, within a limit. If values have to be moved, it keeps your order unless it finds one with less traffic. It fails if your order isn't valid, or else if the limit can't be met. |
-| `plan_in_order_within(graph, order, limit)` | Like `plan_in_order`, within a limit. It fails in the same ways. |
+| `plan_within(graph, limit, budget, early_loads)` | Like `plan`, within a memory limit. It fails if the limit can't be met. |
+| `improve_within(graph, order, limit, budget, early_loads)` | Like `improve`, within a limit. If values have to be moved, it keeps your order unless it finds one with less traffic. It fails if your order isn't valid, or else if the limit can't be met. |
+| `plan_in_order_within(graph, order, limit, early_loads)` | Like `plan_in_order`, within a limit. It fails in the same ways. |
 
-Each size and budget is a `Size`, from 0 to 2^56. Passing any other number panics in your code, before the call, so check one from outside with `Size.of`. For no limit on the search, pass `Size.largest()`. A memory limit can be any Int.
+Each size and budget is a `Size`, from 0 to 2^56. Passing any other number panics in your code, before the call, so check one from outside with `Size.of`. For no limit on the search, pass `Size.largest()`. A memory limit can be any Int. `early_loads` is false unless you pass it.
 
 A `Plan` has the `steps`, the `order` that they run the nodes in, the `peak`, the `peak_step` that first reaches it, the values that are `alive_at_peak`, and `is_optimal`.
 
@@ -110,11 +159,11 @@ It tries your order, the order in which the nodes were added and a depth-first o
 
 The budget counts the nodes and edges that the search looks at. The default of 10 million takes about 0.1 to 0.3 s and 10 to 60 MB, or up to about 320 MB if thousands of nodes are ready at once. Time and memory both grow in step with it. The default usually settles a graph of 30 nodes, and a much larger one if it's narrow or one node sets its peak. It can't pay to go through a whole order of more than about 25,000 nodes, so there the search never improves on the other orders. The other orders aren't counted, and take up to about 0.7 s for 100,000 nodes and 7 s for a million. bench/main.stet measures the times.
 
-If that plan is over your limit, it fits your order, the order as added and the one that it found, and takes the one with the least traffic. A tie goes to the earlier of those. To fit an order, it puts out values just before a run that wouldn't fit. It tries two rules, which pick the value that's next needed latest and the smallest, drops each rule's needless trips, and takes the better result. That needn't be the least traffic possible. The budget doesn't count this work, which adds up to about a second for 100,000 nodes and 15 s for a million.
+If that plan is over your limit, it fits your order, the order as added and the one that it found, and takes the one with the least traffic. A tie goes to the earlier of those. To fit an order, it puts out values just before a run that wouldn't fit. It tries two rules, which pick the value that's next needed latest and the smallest, drops each rule's needless trips, and takes the better result. That needn't be the least traffic possible. The budget doesn't count this work, which adds up to about a second for 100,000 nodes and 15 s for a million. Early loads take one more pass over the chosen plan, which adds about 0.3 s for a million.
 
 ## What's proved
 
-These hold for any graph, order, limit and budget. The claims are in lowmem.stet, src/searches.stet, src/budgets.stet and src/graphs.stet, and their terms are defined in src/replays.stet, src/limited_replays.stet, src/limits.stet, src/memory.stet, src/orders.stet and src/optimality.stet.
+These hold for any graph, order, limit and budget. The claims are in lowmem.stet, proved.stet, src/searches.stet, src/budgets.stet and src/graphs.stet, and their terms are defined in src/replays.stet, src/limited_replays.stet, src/limits.stet, src/loading.stet, src/memory.stet, src/orders.stet and src/optimality.stet.
 
 - Every node runs once, and after its inputs. Each order that the package tries is valid: the depth-first one, the greedy ones and those that the search finds.
 - No value is released before its last use, and a requested output is never released. Every other value is released once, and none is still held at a run that comes after its last use.
@@ -127,15 +176,17 @@ These hold for any graph, order, limit and budget. The claims are in lowmem.stet
 - No call panics, and the six that make plans always end. They can't read the clock or anything else outside their arguments.
 - The graph holds the sizes, inputs and requests that you gave it, and a call that's refused leaves it as it was. The error names an id of yours that isn't in the graph, or if there's none, says that the sizes are too large.
 
-With a limit:
+With a limit, whether or not loads are early:
 
 - No step uses more memory than the limit. Replaying the steps gives exactly the reported peak, its step, the values in memory then, the totals written and read, and the most storage in use.
 - No value is lost. Each is in memory when it's read or spilled, and has a stored copy when it's loaded or evicted. A value that has a stored copy isn't spilled again. Every requested output is in memory at the end.
 - Nodes run and values are released by the same rules as above, and an invalid order is refused first, with its first mistake.
+- Between two runs, and after the last, the loads come after any releases, spills and evictions.
 - A limit is refused exactly when it's below one node's needs or the requested outputs, and then no valid plan could meet it. The error gives the least limit that works, and the lowest node that needs that much, if there is one.
 - If the plan without the limit fits, that's the plan that you get. Otherwise it isn't called optimal. There's no second search, and the budget is the one that you gave.
 - When values have to be moved, `plan_within` and `improve_within` move no more than keeping your order, the order as added, or the one that's picked without a limit would. A tie goes to your order, and then to the order as added.
+- Asking for early loads never changes the order of the runs, any step but a load, the totals written and read, the most storage in use, or whether the plan is called optimal.
 
 **Where the proofs stop.** They don't cover running out of memory. They rely on the claims of Stet's standard library, such as its sorts'. The claims on the budget are about those moves and what they keep, and not about time or bytes, so they wouldn't notice a move that was made slower. No limit is proved on the work of the other orders, or of the lower bound.
 
-**Only tested:** that the search's memory stays within about 32 bytes for each unit of the budget, that it finishes on most small graphs, that a plan is no worse than the greedy and depth-first orders, and how good those are. With a limit, it's only tested that no trip is needless, that traffic is no more than under the two rules, and that spills and evictions come before loads, with each load just before its run or at the end. Times are only measured. The tests compare plans with a slow model that tries every choice, on random graphs of up to 12 nodes, and with one that replays a limit's steps and follows the two rules, on up to 24. A script plans graphs of up to 300,000. Another releases two programs that import the package, one of them under `must not panic` and `must terminate`. slow/importers_with_a_limit.sh does the same with a limit, and has to be run by hand.
+**Only tested:** that the search's memory stays within about 32 bytes for each unit of the budget, that it finishes on most small graphs, that a plan is no worse than the greedy and depth-first orders, and how good those are. With a limit, it's only tested that no trip is needless, that traffic is no more than under the two rules, and where each load goes: just before its run or at the end, unless you ask for early loads, and then one run sooner exactly when there's room. So is the rule about when to wait for a read. Times are only measured. The tests compare plans with a slow model that tries every choice, on random graphs of up to 12 nodes, and with one that replays a limit's steps, follows the two rules and tries moving each load, on up to 24. A script plans graphs of up to 300,000. Another releases two programs that import the package, one of them under `must not panic` and `must terminate`. slow/importers_with_a_limit.sh does the same with a limit, and has to be run by hand.

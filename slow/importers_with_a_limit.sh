@@ -17,6 +17,8 @@ readme_example() {
 
 readme_example 2 > src/main.stet
 stet release
+readme_example 3 > src/main.stet
+stet release
 
 # This one makes all three calls and asks for the most, so it fails if any proof doesn't carry over.
 cat > src/main.stet <<'END'
@@ -41,5 +43,12 @@ fn main() {
   Console.print("traffic {plan_each_way(graph, [1, 0], 20).1.traffic()}")
 }
 END
+stet release
+stet run src/main.stet | grep -Fx 'traffic 20'
+
+# The same program, asking for early loads.
+sed 's/limit),$/limit, early_loads: true),/' src/main.stet > early.stet
+mv early.stet src/main.stet
+test "$(grep -c early_loads src/main.stet)" = 3
 stet release
 stet run src/main.stet | grep -Fx 'traffic 20'
