@@ -90,6 +90,8 @@ fn follow(graph: Graph, order: [NodeId], limit: Int, uses: Uses, rule: Rule) -> 
 
     invariant ledger.order == order[..at] and done == memory.flags_of(graph, order[..at])
     invariant idle.values.flags == ledger.memory.flags and ledger.peak <= limit
+
+    // Nothing has been loaded since the last run, so values can still be put out.
     invariant ledger.is_before_loads()
 
     // No value is lost: whatever is still needed is in memory or in storage.

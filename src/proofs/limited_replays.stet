@@ -97,7 +97,7 @@ proof fn peak_is_enough(graph: Graph, plan: LimitedPlan) {
   peak_covers_each_step(graph, plan.steps)
   peak_covers_each_node(graph, plan.steps)
   prove end.in_memory == memory.alive(graph, end.done)
-  memory.held_at_the_end(graph, end.done)
+  memory.held_at_the_end(graph, end.done)  // The requested outputs are all in memory together.
 }
 
 proof fn peak_covers_each_node(graph: Graph, steps: [LimitedStep]) {

@@ -111,7 +111,6 @@ proof fn one_more_step(graph: Graph, steps: [LimitedStep], step: LimitedStep) {
       + (if step is :run(_) | :load(_) { graph.nodes[value].output_size } else { 0 })
       - (if before.in_memory[value] { graph.nodes[value].output_size } else { 0 })
 
-  prove (steps + [step])[..steps.size] == steps
   memory.size_with_flag(graph, before.in_memory, value, step is :run(_) | :load(_))
 }
 
@@ -187,11 +186,7 @@ proof fn what_is_due_fits(graph: Graph, flags: [Bool], steps: [LimitedStep], at:
   decreases steps.size - at
   claim size_of(graph, flags) <= limit
 
-  if at + 1 < steps.size { what_is_due(graph, steps, at + 1) }
   if steps.get(at + 1) is some(:load(_)) {
-    sound_from_the_start(graph, steps, 0)
-    prove steps[..at + 2] == steps[..at + 1] + [steps[at + 1]]
-    one_more_step(graph, steps[..at + 1], steps[at + 1])
     what_is_due_fits(graph, flags, steps, at + 1, limit)
   } else {
     memory.size_of_part(graph, flags, replay(graph, steps[..at + 1]).in_memory)
