@@ -19,6 +19,7 @@ readme_example 2 > src/main.stet
 stet release
 readme_example 3 > src/main.stet
 stet release
+stet run src/main.stet | grep -Fx 'run 0, run 1, start reading 0, run 2, wait for 0, run 3'
 
 # This one makes all three calls and asks for the most, so it fails if any proof doesn't carry over.
 cat > src/main.stet <<'END'

@@ -20,11 +20,9 @@ readme_example 1 > src/main.stet
 stet release
 stet run src/main.stet | grep -Fx 'peak 84, alive [0, 2], optimal true'
 
-# slow/importers_with_a_limit.sh releases these two.
+# slow/importers_with_a_limit.sh releases this one.
 readme_example 2 > src/main.stet
 stet run src/main.stet | grep -Fx 'stamp(logo(), shrink(photo())): peak 84, wrote 20, read 20'
-readme_example 3 > src/main.stet
-stet run src/main.stet | grep -Fx 'run 0, run 1, start reading 0, run 2, wait for 0, run 3'
 
 # This one makes every call that has no limit, and asks for the most, so it fails if any of their
 # proofs doesn't carry over.
