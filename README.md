@@ -163,18 +163,18 @@ If that plan is over your limit, it fits your order, the order as added and the 
 
 ## What's proved
 
-These hold for any graph, order, limit and budget. The claims are in lowmem.stet, proved.stet, src/searches.stet, src/budgets.stet and src/graphs.stet, and their terms are defined in src/replays.stet, src/limited_replays.stet, src/limits.stet, src/loading.stet, src/memory.stet, src/orders.stet and src/optimality.stet.
+These hold for any graph, order, limit and budget.
 
-- Every node runs once, and after its inputs. Each order that the package tries is valid: the depth-first one, the greedy ones and those that the search finds.
+- Every node runs once, and after its inputs, in every order that the package tries.
 - No value is released before its last use, and a requested output is never released. Every other value is released once, and none is still held at a run that comes after its last use.
 - Replaying the steps gives exactly the reported peak, its step, and the values that are alive then.
-- `plan` returns the order in which the nodes were added, or one with a lower peak. `improve` returns your order, or one with a lower peak, and that one is in turn the order as added or beats it.
+- `plan` keeps the order in which the nodes were added, unless it finds a lower peak. `improve` keeps your order, unless it finds a lower peak, and then the order as added wins a tie. Neither has a higher peak than the order as added.
 - `improve` and `plan_in_order` refuse an order exactly when it isn't valid, and the error names its first mistake.
 - A plan is only called optimal after a completed search, and then no valid order has a lower peak.
 - `plan` and `improve` search once, with exactly your budget, and only give up when what's left of it can't pay for the next move.
-- The search pays for each move before it makes it, and never gets any of that back. Trying a node costs at least a unit for the node, each of its edges and each word of the set of finished nodes. Choosing among the nodes that are then ready costs at least a unit for each of them and each of their inputs. What it keeps is paid for too: the words of its dead ends, and the lists along its path.
+- The search stays within your budget. It pays before it tries a node or chooses among the ready ones, at least a unit for each node and each of its inputs. It also pays for what it remembers.
 - No call panics, and the six that make plans always end. They can't read the clock or anything else outside their arguments.
-- The graph holds the sizes, inputs and requests that you gave it, and a call that's refused leaves it as it was. The error names an id of yours that isn't in the graph, or if there's none, says that the sizes are too large.
+- The graph holds the sizes, inputs and requests that you gave it. A refused `add` or `request` leaves it as it was, and names an id of yours that isn't in the graph, or else says that the sizes are too large.
 
 With a limit, whether or not loads are early:
 
@@ -183,10 +183,21 @@ With a limit, whether or not loads are early:
 - Nodes run and values are released by the same rules as above, and an invalid order is refused first, with its first mistake.
 - Between two runs, and after the last, the loads come after any releases, spills and evictions.
 - A limit is refused exactly when it's below one node's needs or the requested outputs, and then no valid plan could meet it. The error gives the least limit that works, and the lowest node that needs that much, if there is one.
-- If the plan without the limit fits, that's the plan that you get. Otherwise it isn't called optimal. There's no second search, and the budget is the one that you gave.
-- When values have to be moved, `plan_within` and `improve_within` move no more than keeping your order, the order as added, or the one that's picked without a limit would. A tie goes to your order, and then to the order as added.
+- If the plan without the limit fits, that's the plan that you get. Otherwise your plan isn't called optimal. A limit adds no second search, and doesn't change the budget.
+- When values have to be moved, `plan_within` and `improve_within` have no more traffic than `plan_in_order_within` has for your order, the order as added, or the one that's picked without a limit. A tie goes to your order, and then to the order as added.
 - Asking for early loads never changes the order of the runs, any step but a load, the totals written and read, the most storage in use, or whether the plan is called optimal.
 
-**Where the proofs stop.** They don't cover running out of memory. They rely on the claims of Stet's standard library, such as its sorts'. The claims on the budget are about those moves and what they keep, and not about time or bytes, so they wouldn't notice a move that was made slower. No limit is proved on the work of the other orders, or of the lower bound.
+**Where the proofs stop.** They don't cover running out of memory, and they rely on the claims of Stet's standard library, such as its sorts'. No limit is proved on time or bytes, or on any work outside the search. Nor is it proved how far a budget goes, since the proofs only say the least that a move costs.
 
-**Only tested:** that the search's memory stays within about 32 bytes for each unit of the budget, that it finishes on most small graphs, that a plan is no worse than the greedy and depth-first orders, and how good those are. With a limit, it's only tested that no trip is needless, that traffic is no more than under the two rules, and where each load goes: just before its run or at the end, unless you ask for early loads, and then one run sooner exactly when there's room. So is the rule about when to wait for a read. Times are only measured. The tests compare plans with a slow model that tries every choice, on random graphs of up to 12 nodes, and with one that replays a limit's steps, follows the two rules and tries moving each load, on up to 24. A script plans graphs of up to 300,000. Another releases two programs that import the package, one of them under `must not panic` and `must terminate`. slow/importers_with_a_limit.sh does the same with a limit, and has to be run by hand.
+The claims are in lowmem.stet, proved.stet, src/searches.stet, src/budgets.stet and src/graphs.stet, and their terms are defined in src/replays.stet, src/limited_replays.stet, src/limits.stet, src/loading.stet, src/memory.stet, src/orders.stet and src/optimality.stet.
+
+**Only tested:**
+
+- The search finishes on most small graphs, and its memory stays within about 32 bytes for each unit of the budget.
+- A plan is no worse than the greedy and depth-first orders, and those are good ones.
+- Little is moved: no trip to storage is needless, and traffic is no more than under the two rules in "How it plans". The proofs only compare the package's plans with each other.
+- Releases come before spills and evictions, and a load comes just before the run that reads it, or at the end.
+- Early loads move at all, and each comes one run sooner exactly when there's room.
+- You only have to wait for a read before a run that reads the value, or at the end.
+
+Times are only measured. The tests compare plans with a slow model that tries every choice, on random graphs of up to 12 nodes, and with one that replays a limit's steps, follows the two rules and tries moving each load, on up to 24. A script plans graphs of up to 300,000. Another releases two programs that import the package, one of them under `must not panic` and `must terminate`. slow/importers_with_a_limit.sh does the same with a limit, and has to be run by hand.
