@@ -1,6 +1,7 @@
 // Plans graphs that are deep enough to overflow a recursion, or wide enough to show up quadratic
 // work, two that the search can only leave by running out of budget, three that only fit a limit
-// with most of their values in storage, and one with 25,000 loads that can start early.
+// with most of their values in storage, one with 25,000 loads that can start early, and a pipeline
+// that has to be worked on demand.
 
 import lowmem { Graph, LimitedStep, default_budget }
 import tasks
@@ -129,6 +130,26 @@ fn check_early_loads() {
   if not is_right { fail WrongPlan { shape: "groups" } }
 }
 
+// 33,000 files are decoded into frames, and each frame is compared with the next.
+fn check_video() {
+  var graph = Graph.new()
+  files = List.filled_by(33_000, i => graph.add(10 + i % 3))
+  frames = files.map(file => graph.add(100, [file]))
+  for i in 1..frames.size { _ = graph.add(1, frames[i - 1..i + 1]) }
+
+  order = List.filled_by(graph.nodes.size, id => id)
+  for budget in [0, default_budget] {
+    peaks = [lowmem.plan(graph, budget).peak, lowmem.improve(graph, order, budget).peak]
+    traffic = [212, 300].flat_map(limit => [
+      lowmem.plan_within(graph, limit, budget).traffic(),
+      lowmem.improve_within(graph, order, limit, budget).traffic(),
+    ])
+
+    Console.print("video: peaks {peaks}, traffic {traffic}")
+    if peaks != [212, 212] or traffic != [0, 0, 0, 0] { fail WrongPlan { shape: "video" } }
+  }
+}
+
 fn main() {
   check("chain", chain(), peak: 2, is_optimal: true)
   check("fan", fan(), peak: 3 * node_count / 2 + 1, is_optimal: true)
@@ -138,4 +159,5 @@ fn main() {
   check_within("requests", requests(), limit: 100_000, written: 100_000, total_read: 100_000)
   check_within("seesaw", seesaw(), limit: 10, written: 20, total_read: 999_990)
   check_early_loads()
+  check_video()
 }
