@@ -6,7 +6,7 @@ pub module
 must not panic
 
 import ./src/budgets { Budget }
-import ./src/depth_first { depth_first_order }
+import ./src/depth_first { depth_first_order, on_demand_order }
 import ./src/graphs
 import ./src/greedy { Preference, greedy_order }
 import ./src/limited_plans { is_unmoved, unmoved }
@@ -45,6 +45,7 @@ pub const default_budget = 10_000_000
 pub fn plan(graph: Graph, budget: Size = default_budget) -> Plan uses nothing {
   claim is_right(graph, result)
   claim keeps_or_beats(graph, result, order_as_added(graph))
+  claim result.peak <= peak_of(graph, on_demand_order(graph))
   claim if result.is_optimal { budget > 0 and Search.find_order returned :impossible }
   claim result.is_optimal or Search.find_order returned :out_of_budget
   claim if succeeds { searches_once_with(budget) }
@@ -61,6 +62,7 @@ pub fn improve(graph: Graph, order: [NodeId], budget: Size = default_budget) -> 
   claim if succeeds { is_right(graph, result) }
   claim if succeeds { keeps_or_beats(graph, result, order) }
   claim if succeeds { result.peak <= peak_of(graph, order_as_added(graph)) }
+  claim if succeeds { result.peak <= peak_of(graph, on_demand_order(graph)) }
   claim if succeeds and result.order != order {
     keeps_or_beats(graph, result, order_as_added(graph))
   }
@@ -104,6 +106,7 @@ pub fn plan_within(
   }
 
   claim if succeeds { is_right_within(graph, limit, result) }
+  claim if succeeds { result.peak <= peak_of(graph, on_demand_order(graph)) }
   claim if succeeds { only_moves_if_needed(result, plan(graph, budget), limit) }
 
   // None of these orders fits as it is, so `fit` gives the plan that keeping it would.
@@ -140,6 +143,7 @@ pub fn improve_within(
   }
 
   claim if succeeds { is_right_within(graph, limit, result) }
+  claim if succeeds { result.peak <= peak_of(graph, on_demand_order(graph)) }
   claim if succeeds {
     only_moves_if_needed(result, improve(graph, order, budget), limit)
   }

@@ -4,7 +4,18 @@ part proofs/depth_first
 
 import ./graphs { Graph, NodeId }
 import ./memory
-import ./orders { is_valid_order, is_valid_start }
+import ./orders { is_valid_order, is_valid_start, order_as_added }
+
+// Works as a program with no plan would. It takes the nodes that nothing reads, and each node's
+// inputs, lowest id first. That keeps neighbours together, where they may share their inputs.
+pub fn on_demand_order(graph: Graph) -> List<NodeId> {
+  claim is_valid_order(graph, result)
+  claim never panics
+  claim terminates
+
+  sinks = order_as_added(graph).filter(id => graph.nodes[id].consumers.is_empty())
+  postorder(graph, graph.nodes.map(node => node.inputs), sinks)
+}
 
 // Takes a node's inputs by Sethi and Ullman's rule, as it's extended to sizes: first the one that
 // needs the most memory beyond the output that it leaves behind. The nodes that nothing reads are

@@ -1,5 +1,5 @@
 import graph as digraph
-import ../tests/model { graph_of, random_jobs }
+import ../tests/model { graph_of, order_on_demand, random_jobs, random_pipeline }
 
 test "a branch is finished before the next one starts" {
   var graph = Graph.new()
@@ -32,5 +32,13 @@ test "the walk agrees with the graph package's" {
     sinks = orders.order_as_added(graph).filter(id => graph.nodes[id].consumers.is_empty())
     expected = digraph.Graph.of_lists(inputs).postorder(sinks).map(id => Int(id))
     expect postorder(graph, inputs, sinks) == expected
+  }
+}
+
+test "the on-demand order is the model's" {
+  for seed in 0..300 {
+    for jobs in [random_jobs(seed, seed % 40), random_pipeline(seed)] {
+      expect on_demand_order(graph_of(jobs)) == order_on_demand(jobs)
+    }
   }
 }

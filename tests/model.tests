@@ -37,10 +37,48 @@ pub fn random_jobs(seed: Int, count: Size) -> List<Job> {
   jobs
 }
 
+// A pipeline that's added stage by stage. A stage's jobs have nearly the same size, and each reads
+// a few neighbours in the stage before.
+pub fn random_pipeline(seed: Int) -> List<Job> {
+  var rng = random.new(seed), jobs = List<Job>()
+  width = 2 + rng.below(20)
+  for stage in 0..2 + rng.below(4) {
+    (size, reach) = ([1, 10, 100][rng.below(3)], 1 + rng.below(3))
+    for place in 0..width {
+      input_count = if stage == 0 { 0 } else { min(reach, width - place) }
+      jobs.push(Job {
+        size: size + rng.below(3),
+        scratch: rng.below(3),
+        inputs: List.filled_by(input_count, i => (stage - 1) * width + place + i),
+        is_requested: rng.chance(0.02),
+      })
+    }
+  }
+
+  jobs
+}
+
 pub fn random_order(jobs: [Job], seed: Int) -> List<Int> {
   var rng = random.new(seed), order = List<Int>()
   while rng.choice(ready_after(jobs, order)) is some(id) { order.push(id) }
   order
+}
+
+pub fn order_on_demand(jobs: [Job]) -> List<Int> {
+  var ran = List<Int>()
+  for id in ids(jobs) {
+    if not jobs.any(job => job.inputs.has(id)) { compute(jobs, id, edit ran) }
+  }
+
+  ran
+}
+
+fn compute(jobs: [Job], id: Int, edit ran: List<Int>) {
+  for input in jobs[id].inputs.sorted() {
+    if not ran.has(input) { compute(jobs, input, edit ran) }
+  }
+
+  ran.push(id)
 }
 
 pub fn ids(jobs: [Job]) -> List<Int> { List.filled_by(jobs.size, id => id) }

@@ -1,7 +1,10 @@
 // Where the package chooses the order, its peak is no higher than working on demand gives.
 
-import ../lowmem { Graph, NodeId, default_budget, improve, improve_within, plan, plan_within }
+import ../lowmem {
+  Graph, NodeId, default_budget, improve, improve_within, plan, plan_in_order, plan_within,
+}
 import ./limit_cases { as_added }
+import ./model { graph_of, order_on_demand, random_jobs, random_order, random_pipeline }
 
 // With no order, and with the order as added supplied to be improved.
 fn chosen_peaks(graph: Graph, budget: Size) -> List<Int> {
@@ -61,4 +64,17 @@ test "tiled filters don't hold whole layers" {
   budget = each(0, default_budget)
   for peak in chosen_peaks(graph, budget) { expect peak <= 802 }
   expect_nothing_moved(graph, 802, budget)
+}
+
+test "no chosen order has a higher peak than working on demand, or moves a value if that fits" {
+  budget = each(0, 10_000)
+  for seed in 0..200 {
+    for jobs in [random_jobs(seed, seed % 40), random_pipeline(seed)] {
+      graph = graph_of(jobs)
+      on_demand = plan_in_order(graph, order_on_demand(jobs))
+      expect plan(graph, budget).peak <= on_demand.peak
+      expect improve(graph, random_order(jobs, seed), budget).peak <= on_demand.peak
+      expect_nothing_moved(graph, on_demand.peak, budget)
+    }
+  }
 }
