@@ -17,6 +17,7 @@
 10. A limit that can be met is never refused.
 11. Asking for early loads never changes the order of the runs, or how much is written or read.
 12. If I don't ask for early loads, they make no difference at all to my plan.
+13. Where the package chooses the order, my plan's peak is never higher than working on demand would give.
 
 ## Other rules
 - Every node runs, even if no requested output depends on it, since it may be there for its effect.
@@ -24,6 +25,7 @@
 - An order that isn't valid is refused, with the first mistake in it, before any limit is looked at.
 - A search is complete when it has ruled out every lower peak. It may do that in its first move, so a large graph can be called optimal too.
 - The budget limits the exact search's work, in nodes and edges, and not its bytes. The quick orders, the lower bound and the work of fitting a limit are done whatever the budget is.
+- Working on demand takes the nodes that nothing reads, lowest id first. Before it runs a node, it computes each of that node's inputs that hasn't run yet, lowest id first, in the same way.
 - When peaks tie, the supplied order is kept. If there's none, or it's beaten, a tie goes to the order in which the nodes were added.
 - The same graph, order, limit and budget always give the same plan. The budget counts work, and not time.
 - With a budget of 0 there is no search, so nothing is called optimal, not even the plan for an empty graph.

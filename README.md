@@ -155,7 +155,7 @@ While a node runs, the memory in use is its output, its scratch space, and every
 
 ## How it plans
 
-It tries your order, the order in which the nodes were added and a depth-first order, and two greedy orders that are guided by each of those. Then an exact search looks for a lower peak, until it has ruled one out or used up its budget. If the budget runs out, you get the best order so far, and `is_optimal` is false.
+It tries your order, the order in which the nodes were added and a depth-first order, and two greedy orders that are guided by each of those. It also tries working on demand, which takes the nodes that nothing reads, lowest id first, and before it runs a node, computes each input that hasn't run yet, lowest id first, in the same way. Then an exact search looks for a lower peak, until it has ruled one out or used up its budget. If the budget runs out, you get the best order so far, and `is_optimal` is false.
 
 The budget counts the nodes and edges that the search looks at. The default of 10 million takes about 0.1 to 0.3 s and 10 to 60 MB, or up to about 320 MB if thousands of nodes are ready at once. Time and memory both grow in step with it. The default usually settles a graph of 30 nodes, and a much larger one if it's narrow or one node sets its peak. It can't pay to go through a whole order of more than about 25,000 nodes, so there the search never improves on the other orders. The other orders aren't counted, and take up to about 0.7 s for 100,000 nodes and 7 s for a million. bench/main.stet measures the times.
 
@@ -169,6 +169,7 @@ These hold for any graph, order, limit and budget.
 - No value is released before its last use, and a requested output is never released. Every other value is released once, and none is still held at a run that comes after its last use.
 - Replaying the steps gives exactly the reported peak, its step, and the values that are alive then.
 - `plan` keeps the order in which the nodes were added, unless it finds a lower peak. `improve` keeps your order, unless it finds a lower peak, and then the order as added wins a tie. Neither has a higher peak than the order as added.
+- Where the package chooses the order, the peak is no higher than its on-demand order's. So if that order fits your limit, nothing is moved.
 - `improve` and `plan_in_order` refuse an order exactly when it isn't valid, and the error names its first mistake.
 - A plan is only called optimal after a completed search, and then no valid order has a lower peak.
 - `plan` and `improve` search once, with exactly your budget, and only give up when what's left of it can't pay for the next move.
@@ -195,6 +196,7 @@ The claims are in lowmem.stet, proved.stet, src/searches.stet, src/budgets.stet 
 
 - The search finishes on most small graphs, and its memory stays within about 32 bytes for each unit of the budget.
 - A plan is no worse than the greedy and depth-first orders, and those are good ones.
+- The package's on-demand order is the one that "How it plans" describes.
 - Little is moved: no trip to storage is needless, and traffic is no more than under the two rules in "How it plans". The proofs only compare the package's plans with each other.
 - Releases come before spills and evictions, and a load comes just before the run that reads it, or at the end.
 - Early loads move at all, and each comes one run sooner exactly when there's room.

@@ -260,6 +260,7 @@ fn best_plan(graph: Graph, take best: Plan, budget: Size) -> Plan {
   proved require is_right(graph, best) and not best.is_optimal
   claim is_right(graph, result) and improves_on(result, old best)
   claim result.peak <= peak_of(graph, order_as_added(graph))
+  claim result.peak <= peak_of(graph, on_demand_order(graph))
   claim result.order == old best.order or keeps_or_beats(graph, result, order_as_added(graph))
   claim if result.is_optimal { budget > 0 and Search.find_order returned :impossible }
   claim result.is_optimal or Search.find_order returned :out_of_budget
@@ -282,6 +283,7 @@ fn best_plan(graph: Graph, take best: Plan, budget: Size) -> Plan {
     }
   }
 
+  keep_if_better(edit best, graph, on_demand_order(graph))
   search_below(graph, best, budget)
 }
 

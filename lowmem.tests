@@ -10,15 +10,16 @@ fn best_peak_from(graph: Graph, guide: [NodeId]) -> Int {
   peak
 }
 
-test "with no search, a plan is the best of the depth-first, greedy and given orders" {
+test "with no search, a plan is the best of the depth-first, on-demand, greedy and given orders" {
   for seed in 0..1000 {
     jobs = random_jobs(seed, seed % 40)
     (graph, supplied) = (graph_of(jobs), random_order(jobs, seed))
-    best = min(
+    guided = min(
       best_peak_from(graph, order_as_added(graph)),
       best_peak_from(graph, depth_first_order(graph)),
     )
 
+    best = min(guided, plan_in_order(graph, on_demand_order(graph)).peak)
     expect plan(graph, budget: 0).peak == best
     expect improve(graph, supplied, budget: 0).peak == min(best, best_peak_from(graph, supplied))
   }
