@@ -1,7 +1,7 @@
 // Plans graphs that are deep enough to overflow a recursion, or wide enough to show up quadratic
 // work, two that the search can only leave by running out of budget, three that only fit a limit
-// with most of their values in storage, one with 25,000 loads that can start early, and a pipeline
-// that has to be worked on demand.
+// with most of their values in storage, one with 25,000 loads that can start early, a pipeline that
+// has to be worked on demand, and a long loop that's slightly over its limit.
 
 import lowmem { Graph, LimitedStep, default_budget }
 import tasks
@@ -150,6 +150,27 @@ fn check_video() {
   }
 }
 
+// Of the two values that sit idle through 50,000 turns of a loop, the small one makes enough room.
+fn check_loop() {
+  var graph = Graph.new()
+  (busy, small, large) = (graph.add(10), graph.add(11), graph.add(1000))
+  for _ in 0..50_000 {
+    _ = graph.add(0, scratch_size: 10)
+    _ = graph.add(0, [busy])
+  }
+
+  for idle in [small, large] { _ = graph.add(0, [idle]) }
+
+  order = List.filled_by(graph.nodes.size, id => id)
+  for early_loads in [false, true] {
+    plan = lowmem.plan_in_order_within(graph, order, 1021, early_loads)
+    Console.print("loop: peak {plan.peak}, wrote {plan.total_written}, read {plan.total_read}")
+    if (plan.total_written, plan.total_read, plan.peak_storage) != (11, 11, 11) {
+      fail WrongPlan { shape: "loop" }
+    }
+  }
+}
+
 fn main() {
   check("chain", chain(), peak: 2, is_optimal: true)
   check("fan", fan(), peak: 3 * node_count / 2 + 1, is_optimal: true)
@@ -160,4 +181,5 @@ fn main() {
   check_within("seesaw", seesaw(), limit: 10, written: 20, total_read: 999_990)
   check_early_loads()
   check_video()
+  check_loop()
 }
