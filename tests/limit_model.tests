@@ -26,20 +26,39 @@ pub fn refusal(jobs: [Job]) -> LimitError {
   }
 }
 
-pub type HandRule = needed_latest | smallest
+pub type HandRule = needed_latest | smallest | least_size_per_wait
+
+// The position of the next run that reads the value, or else of the end.
+fn next_use(jobs: [Job], order: [Int], at: Int, value: Int) -> Int {
+  later = order[at..]
+  at + (later.find_where(id => jobs[id].inputs.has(value)) else later.size)
+}
+
+fn wait_of(jobs: [Job], order: [Int], at: Int, value: Int) -> Int {
+  last_use = order[..at].find_last_where(id => id == value or jobs[id].inputs.has(value))
+  next_use(jobs, order, at, value) - (last_use else panic("a value in memory has been made"))
+}
+
+// Whether the rule would sooner put out `a` than `b`, to make room for the run at this position.
+fn prefers(jobs: [Job], order: [Int], at: Int, rule: HandRule, a: Int, b: Int) -> Bool {
+  match rule {
+    :needed_latest => next_use(jobs, order, at, a) > next_use(jobs, order, at, b)
+    :smallest => jobs[a].size < jobs[b].size
+    :least_size_per_wait => i128(jobs[a].size) * wait_of(jobs, order, at, b)
+      < i128(jobs[b].size) * wait_of(jobs, order, at, a)
+  }
+}
 
 pub fn traffic_by_hand(jobs: [Job], order: [Int], limit: Int, rule: HandRule) -> Int {
   var in_memory = List<Int>(), stored = List<Int>(), traffic = 0
   for at, id in order {
     while memory_to_run(jobs, in_memory, id) > limit {
       choices = in_memory.filter(value => not jobs[id].inputs.has(value)).sorted()
-      choice = choices.min_by(value => match rule {
-        :needed_latest =>
-          -(order[at..].find_where(later => jobs[later].inputs.has(value)) else order.size)
-        :smallest => Int(jobs[value].size)
-      })
+      var out = choices.first() else panic("the limit can be met")
+      for choice in choices {
+        if prefers(jobs, order, at, rule, choice, out) { out = choice }
+      }
 
-      out = choice else panic("the limit can be met")
       in_memory.retain(value => value != out)
       if not stored.has(out) { traffic += jobs[out].size }
       stored.push(out)

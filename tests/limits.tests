@@ -8,7 +8,7 @@ import ./limit_model {
   HandRule, expect_no_needless_trip, expect_no_other_wait, expect_replays_within, refusal,
   traffic_by_hand, with_early_loads,
 }
-import ./model { Job, graph_of, ids, random_jobs, random_order }
+import ./model { Job, graph_of, ids, random_jobs, random_loop, random_order }
 
 // With few requests, there's more between the least limit and the peak.
 fn jobs_for(seed: Int) -> List<Job> {
@@ -35,6 +35,30 @@ test "a kept order fits the limit with no needless trip, and no more traffic tha
       expect_no_needless_trip(jobs, planned, expect_replays_within(jobs, planned, limit), limit)
       for rule in HandRule.all {
         expect planned.traffic() <= traffic_by_hand(jobs, order, limit, rule)
+      }
+    }
+  }
+}
+
+test "no way of planning has more traffic than a hand rule gives for its order" {
+  early_loads = each(false, true)
+  for seed in 0..300 {
+    for jobs in [jobs_for(seed), random_loop(seed)] {
+      (graph, order, budget) = (graph_of(jobs), random_order(jobs, seed), 10_000)
+      for limit in limits_up_to(jobs, plan_in_order(graph, order).peak) {
+        plans = [
+          plan_in_order_within(graph, order, limit, early_loads),
+          plan_within(graph, limit, budget, early_loads),
+          improve_within(graph, order, limit, budget, early_loads),
+        ]
+
+        for planned in plans {
+          in_use = expect_replays_within(jobs, planned, limit, early_loads)
+          expect_no_needless_trip(jobs, planned, in_use, limit)
+          for rule in HandRule.all {
+            expect planned.traffic() <= traffic_by_hand(jobs, planned.order, limit, rule)
+          }
+        }
       }
     }
   }

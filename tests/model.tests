@@ -58,6 +58,24 @@ pub fn random_pipeline(seed: Int) -> List<Job> {
   jobs
 }
 
+// A few values, and then a chain of jobs that read some of them far more often than others. Sizes
+// are small, and often tie, or else so large and so close that a float couldn't tell them apart.
+pub fn random_loop(seed: Int) -> List<Job> {
+  var rng = random.new(seed), jobs = List<Job>()
+  (unit, value_count) = ([1, 1 << 53][rng.below(2)], 3 + rng.below(4))
+  for _ in 0..value_count {
+    size = [1, 2, 2, 3, 7][rng.below(5)] * unit + rng.below(2)
+    jobs.push(Job { size, scratch: 0, inputs: [], is_requested: rng.chance(0.5) })
+  }
+
+  for _ in 0..rng.below(30) {
+    inputs = [jobs.size - 1, rng.below(1 + rng.below(value_count))]
+    jobs.push(Job { size: 0, scratch: rng.below(4) * unit, inputs, is_requested: false })
+  }
+
+  jobs
+}
+
 pub fn random_order(jobs: [Job], seed: Int) -> List<Int> {
   var rng = random.new(seed), order = List<Int>()
   while rng.choice(ready_after(jobs, order)) is some(id) { order.push(id) }
