@@ -18,6 +18,7 @@
 11. Asking for early loads never changes the order of the runs, or how much is written or read.
 12. If I don't ask for early loads, they make no difference at all to my plan.
 13. Where the package chooses the order, my plan's peak is never higher than working on demand would give.
+14. My plan never has more traffic than any of the three hand rules gives for its order.
 
 ## Other rules
 - Every node runs, even if no requested output depends on it, since it may be there for its effect.
@@ -41,7 +42,9 @@ With a memory limit:
 - A stored copy stays until its value is released, so no value is spilled twice.
 - The peak's step is the first run or load that reaches it.
 - No trip is needless: keeping any one value in memory, from a spill or eviction to its next load, would break the limit.
-- Traffic, which is what's written plus what's read, is no more than under either hand rule for the same order. Until the next run fits, those put out a value that it doesn't read: the one that's next needed latest (the end counts as a use of requested outputs), or the smallest. Ties go to the lowest id.
+- Traffic is what's written plus what's read. Until the next run fits, the hand rules put out a value that it doesn't read: the one that's next needed latest, the smallest, or the one with the least size per run of its wait. Ties go to the lowest id.
+- A value's wait is the position in the order of the next run that reads it, minus that of the last run that made or read it. The end counts as a use of requested outputs, one position after the last run. Size divided by wait is compared exactly.
+- When the rules' plans for an order tie in traffic, once needless trips are dropped, I get the earlier rule's.
 - Where the package chooses the order, traffic is no more than if it had kept my order, the order as added, or the order that it picks without a limit, which is `improve`'s if I supplied one. Ties in traffic go to my order, then to the order as added.
 
 With early loads:

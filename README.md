@@ -159,7 +159,7 @@ It tries your order, the order in which the nodes were added and a depth-first o
 
 The budget counts the nodes and edges that the search looks at. The default of 10 million takes about 0.1 to 0.3 s and 10 to 60 MB, or up to about 320 MB if thousands of nodes are ready at once. Time and memory both grow in step with it. The default usually settles a graph of 30 nodes, and a much larger one if it's narrow or one node sets its peak. It can't pay to go through a whole order of more than about 25,000 nodes, so there the search never improves on the other orders. The other orders aren't counted, and take up to about 0.7 s for 100,000 nodes and 7 s for a million. bench/main.stet measures the times.
 
-If that plan is over your limit, it fits your order, the order as added and the one that it found, and takes the one with the least traffic. A tie goes to the earlier of those. To fit an order, it puts out values just before a run that wouldn't fit. It tries two rules, which pick the value that's next needed latest and the smallest, drops each rule's needless trips, and takes the better result. That needn't be the least traffic possible. The budget doesn't count this work, which adds up to about a second for 100,000 nodes and 15 s for a million. Early loads take one more pass over the chosen plan, which adds about 0.3 s for a million.
+If that plan is over your limit, it fits your order, the order as added and the one that it found, and takes the one with the least traffic. A tie goes to the earlier of those. To fit an order, it puts out values just before a run that wouldn't fit. It tries three rules, which pick the value that's next needed latest, the smallest, and the one with the least size per run of its wait, from its last use to its next. It drops each rule's needless trips, and takes the best result. That needn't be the least traffic possible. The budget doesn't count this work, which adds up to about a second for 100,000 nodes and 15 s for a million. Early loads take one more pass over the chosen plan, which adds about 0.3 s for a million.
 
 ## What's proved
 
@@ -197,9 +197,9 @@ The claims are in lowmem.stet, proved.stet, src/searches.stet, src/budgets.stet 
 - The search finishes on most small graphs, and its memory stays within about 32 bytes for each unit of the budget.
 - A plan is no worse than the greedy and depth-first orders, and those are good ones.
 - The package's on-demand order is the one that "How it plans" describes.
-- Little is moved: no trip to storage is needless, and traffic is no more than under the two rules in "How it plans". The proofs only compare the package's plans with each other.
+- Little is moved: no trip to storage is needless, and traffic is no more than under any of the three rules in "How it plans". The proofs only compare the package's plans with each other.
 - Releases come before spills and evictions, and a load comes just before the run that reads it, or at the end.
 - Early loads move at all, and each comes one run sooner exactly when there's room.
 - You only have to wait for a read before a run that reads the value, or at the end.
 
-Times are only measured. The tests compare plans with a slow model that tries every choice, on random graphs of up to 12 nodes, and with one that replays a limit's steps, follows the two rules and tries moving each load, on up to 24. A script plans graphs of up to 300,000. Another releases two programs that import the package, one of them under `must not panic` and `must terminate`. slow/importers_with_a_limit.sh does the same with a limit, and has to be run by hand.
+Times are only measured. The tests compare plans with a slow model that tries every choice, on random graphs of up to 12 nodes, and with one that replays a limit's steps, follows the three rules and tries moving each load, on up to 24, and on loops of up to 35. A script plans graphs of up to 300,000. Another releases two programs that import the package, one of them under `must not panic` and `must terminate`. slow/importers_with_a_limit.sh does the same with a limit, and has to be run by hand.

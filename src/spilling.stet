@@ -12,11 +12,11 @@ import ./limits { is_enough }
 import ./memory
 import ./orders { is_valid_order }
 import ./plans { flagged }
-import ./value_queues { ValueQueue }
+import ./value_queues { Rank, ValueQueue }
 import ./value_sets { ValueSet }
 
 // Which value to put out first.
-type Rule = needed_latest | smallest | largest_among(Set<Trip>)
+type Rule = needed_latest | smallest | least_size_per_wait | largest_among(Set<Trip>)
 
 // A value's stay in storage, named by the position in the order of the use that it's loaded for.
 data Trip { value: NodeId, next_use: Size }
@@ -31,6 +31,7 @@ pub spec fn is_fitted(graph: Graph, order: [NodeId], limit: Int, plan: LimitedPl
     and not plan.is_optimal
 }
 
+// A tie in traffic goes to the earlier rule.
 pub fn fit(graph: Graph, order: [NodeId], limit: Int) -> LimitedPlan {
   proved require is_valid_order(graph, order) and is_enough(graph, limit)
   claim is_fitted(graph, order, limit, result)
@@ -38,10 +39,9 @@ pub fn fit(graph: Graph, order: [NodeId], limit: Int) -> LimitedPlan {
   claim terminates
 
   uses = Uses.new(graph, order)
-  lighter(
-    follow_without_waste(graph, order, limit, uses, :needed_latest),
-    follow_without_waste(graph, order, limit, uses, :smallest),
-  )
+  var best = follow_without_waste(graph, order, limit, uses, :needed_latest)
+  best = lighter(best, follow_without_waste(graph, order, limit, uses, :smallest))
+  lighter(best, follow_without_waste(graph, order, limit, uses, :least_size_per_wait))
 }
 
 // A rule can put out a small value, and then a larger one that would have been enough. So this
@@ -198,7 +198,10 @@ fn release_or_queue(
 
     if ledger.evaluation.is_needed(value) {
       trip = Trip { value, next_use: uses.next_after(value, at) }
-      idle.add(value, rule.rank(trip, ledger.evaluation.graph.nodes[value].output_size))
+      idle.add(
+        value,
+        rule.rank(trip, ledger.evaluation.graph.nodes[value].output_size, last_use: at),
+      )
     } else {
       ledger.release(value)
     }
@@ -258,11 +261,12 @@ spec fn has_loaded(before: Ledger, after: Ledger, values: [NodeId]) -> Bool {
 }
 
 // The lowest rank goes first.
-fn Rule.rank(self, trip: Trip, size: Size) -> Int {
+fn Rule.rank(self, trip: Trip, size: Size, last_use: Size) -> Rank {
   match self {
-    :needed_latest => -trip.next_use
-    :smallest => size
-    :largest_among(trips) => if trips.has(trip) { -size } else { 1 }
+    :needed_latest => Rank { numerator: -trip.next_use }
+    :smallest => Rank { numerator: size }
+    :least_size_per_wait => Rank { numerator: size, denominator: trip.next_use - last_use }
+    :largest_among(trips) => Rank { numerator: if trips.has(trip) { -size } else { 1 } }
   }
 }
 

@@ -6,7 +6,7 @@ import ./value_sets { ValueSet }
 
 pub type ValueQueue {
   pub readonly values: ValueSet,
-  ranks: List<Int>,
+  ranks: List<Rank>,
   // When a value is removed or ranked again, its old entry stays here, and is skipped later.
   entries: Heap<Entry>,
 }
@@ -16,25 +16,31 @@ pub type ValueQueue {
     if flag { has_entry(@entries.items(), value, @ranks[value]) }
   }
 
-data Entry { rank: Int, value: NodeId }
+// A fraction, whose denominator is above 0. Ranks are compared exactly.
+pub data Rank { numerator: Int, denominator: Int = 1 }
 
-spec fn has_entry(entries: [Entry], value: NodeId, rank: Int) -> Bool {
+data Entry { rank: Rank, value: NodeId }
+
+spec fn has_entry(entries: [Entry], value: NodeId, rank: Rank) -> Bool {
   any entry in entries { entry.value == value and entry.rank == rank }
 }
 
-fn is_before(a: Entry, b: Entry) -> Bool { (a.rank, a.value) < (b.rank, b.value) }
+fn is_before(a: Entry, b: Entry) -> Bool {
+  (i128(a.rank.numerator) * b.rank.denominator, a.value)
+    < (i128(b.rank.numerator) * a.rank.denominator, b.value)
+}
 
 pub fn ValueQueue.new(graph: Graph) -> ValueQueue {
   claim result.values.graph == graph and result.values.flags == flags_of(graph, [])
 
   ValueQueue {
     values: ValueSet.new(graph),
-    ranks: List.filled(graph.nodes.size, 0),
+    ranks: List.filled(graph.nodes.size, Rank { numerator: 0 }),
     entries: Heap(),
   }
 }
 
-pub fn ValueQueue.add(edit self, value: NodeId, rank: Int) {
+pub fn ValueQueue.add(edit self, value: NodeId, rank: Rank) {
   proved require @values.graph.is_node(value)
   claim @values.graph == old @values.graph
   claim @values.flags == (old @values.flags).with_item_at(value, true)
