@@ -1,6 +1,8 @@
 // Worked examples of how much a plan moves.
 
-import ../lowmem { Graph, LimitedStep, plan_in_order_within }
+import ../lowmem {
+  Graph, LimitedStep, default_budget, improve_within, plan, plan_in_order_within, plan_within,
+}
 import ./limit_cases { as_added, totals }
 
 // A loop that's slightly over a limit of 1,021 units, while values of 11 and 1,000 sit idle.
@@ -27,4 +29,20 @@ test "a small idle value makes room for a whole loop" {
 
   early = plan_in_order_within(graph, as_added(graph), 1021 * unit, early_loads: true)
   expect totals(early) == totals(planned)
+}
+
+test "an order with a lower peak isn't taken if it moves more" {
+  var graph = Graph.new()
+  for size in [100, 100, 10] { _ = graph.add(size) }
+  _ = graph.add(100, [1, 2])
+  _ = graph.add(10, [0, 3])
+  _ = graph.add(1, [0, 2])
+  expect plan(graph).peak == 211 and plan(graph).is_optimal
+
+  (budget, early_loads) = (each(0, default_budget, Size.largest()), each(false, true))
+  planned = plan_within(graph, 210, budget, early_loads)
+  improved = improve_within(graph, as_added(graph), 210, budget, early_loads)
+  for chosen in [planned, improved] {
+    expect (chosen.total_written, chosen.total_read) == (10, 10) and not chosen.is_optimal
+  }
 }
