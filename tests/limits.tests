@@ -123,6 +123,21 @@ test "a chosen order has the least traffic of mine, the one as added and the one
   }
 }
 
+test "no budget gives more traffic than a budget of 0" {
+  for seed in 0..500 {
+    jobs = jobs_for(seed)
+    (graph, order) = (graph_of(jobs), random_order(jobs, seed))
+    for limit in limits_up_to(jobs, plan(graph, budget: 0).peak) {
+      planned = plan_within(graph, limit, budget: 0)
+      improved = improve_within(graph, order, limit, budget: 0)
+      for budget in [1000, 100_000] {
+        expect plan_within(graph, limit, budget).traffic() <= planned.traffic()
+        expect improve_within(graph, order, limit, budget).traffic() <= improved.traffic()
+      }
+    }
+  }
+}
+
 fn expect_only_loads_moved(jobs: [Job], early: LimitedPlan, late: LimitedPlan, limit: Int) {
   expect early.steps == with_early_loads(jobs, late.steps, limit)
   expect early.order == late.order and early.is_optimal == late.is_optimal
