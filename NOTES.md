@@ -19,6 +19,7 @@
 12. If I don't ask for early loads, they make no difference at all to my plan.
 13. Where the package chooses the order, my plan's peak is never higher than working on demand would give.
 14. My plan never has more traffic than any of the three hand rules gives for its order.
+15. Giving the search a budget never means more traffic than giving it none, for the same graph, limit and supplied order.
 
 ## Other rules
 - Every node runs, even if no requested output depends on it, since it may be there for its effect.

@@ -159,7 +159,7 @@ It tries your order, the order in which the nodes were added and a depth-first o
 
 The budget counts the nodes and edges that the search looks at. The default of 10 million takes about 0.1 to 0.3 s and 10 to 60 MB, or up to about 320 MB if thousands of nodes are ready at once. Time and memory both grow in step with it. The default usually settles a graph of 30 nodes, and a much larger one if it's narrow or one node sets its peak. It can't pay to go through a whole order of more than about 25,000 nodes, so there the search never improves on the other orders. The other orders aren't counted, and take up to about 0.7 s for 100,000 nodes and 7 s for a million. bench/main.stet measures the times.
 
-If that plan is over your limit, it fits your order, the order as added and the one that it found, and takes the one with the least traffic. A tie goes to the earlier of those. To fit an order, it puts out values just before a run that wouldn't fit. It tries three rules, which pick the value that's next needed latest, the smallest, and the one with the least size per run of its wait, from its last use to its next. It drops each rule's needless trips, and takes the best result. That needn't be the least traffic possible. The budget doesn't count this work, which adds up to about a second for 100,000 nodes and 15 s for a million. Early loads take one more pass over the chosen plan, which adds about 0.3 s for a million.
+If that plan is over your limit, it fits your order, the order as added, the one that it found and the best one from before the search, and takes the one with the least traffic. A tie goes to the earlier of those. To fit an order, it puts out values just before a run that wouldn't fit. It tries three rules, which pick the value that's next needed latest, the smallest, and the one with the least size per run of its wait, from its last use to its next. It drops each rule's needless trips, and takes the best result. That needn't be the least traffic possible. The budget doesn't count this work, which adds up to about a second for 100,000 nodes and 15 s for a million. Early loads take one more pass over the chosen plan, which adds about 0.3 s for a million.
 
 ## What's proved
 
@@ -186,6 +186,7 @@ With a limit, whether or not loads are early:
 - A limit is refused exactly when it's below one node's needs or the requested outputs, and then no valid plan could meet it. The error gives the least limit that works, and the lowest node that needs that much, if there is one.
 - If the plan without the limit fits, that's the plan that you get. Otherwise your plan isn't called optimal. A limit adds no second search, and doesn't change the budget.
 - When values have to be moved, `plan_within` and `improve_within` have no more traffic than `plan_in_order_within` has for your order, the order as added, or the one that's picked without a limit. A tie goes to your order, and then to the order as added.
+- No budget gives more traffic than a budget of 0 does, for the same graph, limit and supplied order.
 - Asking for early loads never changes the order of the runs, any step but a load, the totals written and read, the most storage in use, or whether the plan is called optimal.
 
 **Where the proofs stop.** They don't cover running out of memory, and they rely on the claims of Stet's standard library, such as its sorts'. No limit is proved on time or bytes, or on any work outside the search. Nor is it proved how far a budget goes, since the proofs only say the least that a move costs.

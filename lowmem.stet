@@ -51,7 +51,7 @@ pub fn plan(graph: Graph, budget: Size = default_budget) -> Plan uses nothing {
   claim if succeeds { searches_once_with(budget) }
   claim terminates
 
-  best_plan(graph, schedule_proposal(graph, order_as_added(graph)), budget)
+  search_below(graph, quick_plan(graph, order_as_added(graph)), budget)
 }
 
 // Like `plan`, but keeps your order unless it finds one with a lower peak.
@@ -75,7 +75,8 @@ pub fn improve(graph: Graph, order: [NodeId], budget: Size = default_budget) -> 
   claim if succeeds { searches_once_with(budget) }
   claim terminates
 
-  best_plan(graph, plans.schedule(graph, order), budget)
+  check_order(graph, order)
+  search_below(graph, quick_plan(graph, order), budget)
 }
 
 // Plans the releases for an order of your own, and leaves the order as it is.
@@ -115,15 +116,17 @@ pub fn plan_within(
       and moves_no_more(result, fit(graph, plan(graph, budget).order, limit))
   }
 
-  claim never uses search_below except [plan]
-  claim before plan(budget: given) { given == budget and plan never called }
+  claim before search_below(budget: given) { given == budget and search_below never called }
+  claim before Budget.new(given) { given == budget and Budget.new never called }
   claim terminates
 
   proof limited_replays.too_little_cannot_be_met(graph, limit)
   check_limit(graph, limit)
-  unlimited = plan(graph, budget)
+  order = order_as_added(graph)
+  quick = quick_plan(graph, order)
+  unlimited = search_below(graph, quick, budget)
   if unlimited.peak <= limit { return as_it_is(graph, unlimited) }
-  fitted = fit_lightest(graph, order_as_added(graph), unlimited.order, limit)
+  fitted = fit_lightest(graph, order, unlimited.order, quick.order, limit)
   time_loads(graph, fitted, limit, early_loads)
 }
 
@@ -156,16 +159,18 @@ pub fn improve_within(
       and moves_no_more(result, fit(graph, improve(graph, order, budget).order, limit))
   }
 
-  claim never uses search_below except [improve]
-  claim before improve(budget: given) { given == budget and improve never called }
+  claim before search_below(budget: given) { given == budget and search_below never called }
+  claim before Budget.new(given) { given == budget and Budget.new never called }
   claim terminates
 
   check_order(graph, order)
   proof limited_replays.too_little_cannot_be_met(graph, limit)
   check_limit(graph, limit)
-  unlimited = improve(graph, order, budget)
+  quick = quick_plan(graph, order)
+  unlimited = search_below(graph, quick, budget)
   if unlimited.peak <= limit { return as_it_is(graph, unlimited) }
-  time_loads(graph, fit_lightest(graph, order, unlimited.order, limit), limit, early_loads)
+  fitted = fit_lightest(graph, order, unlimited.order, quick.order, limit)
+  time_loads(graph, fitted, limit, early_loads)
 }
 
 // Like `plan_in_order`, within a limit.
@@ -256,15 +261,16 @@ spec fn keeps_or_beats(graph: Graph, candidate: Plan, order: [NodeId]) -> Bool {
   candidate.order == order or candidate.peak < peak_of(graph, order)
 }
 
-fn best_plan(graph: Graph, take best: Plan, budget: Size) -> Plan {
-  proved require is_right(graph, best) and not best.is_optimal
-  claim is_right(graph, result) and improves_on(result, old best)
+// The best of the orders that take no search.
+fn quick_plan(graph: Graph, preferred: [NodeId]) -> Plan {
+  proved require is_valid_order(graph, preferred)
+  claim is_right(graph, result) and not result.is_optimal
+  claim keeps_or_beats(graph, result, preferred)
   claim result.peak <= peak_of(graph, order_as_added(graph))
   claim result.peak <= peak_of(graph, on_demand_order(graph))
-  claim result.order == old best.order or keeps_or_beats(graph, result, order_as_added(graph))
-  claim if result.is_optimal { budget > 0 and Search.find_order returned :impossible }
-  claim result.is_optimal or Search.find_order returned :out_of_budget
-  claim if succeeds { searches_once_with(budget) }
+  claim result.order == preferred or keeps_or_beats(graph, result, order_as_added(graph))
+
+  var best = schedule_proposal(graph, preferred)
 
   // People tend to write related work together, so their orders make good guides too.
   var guides: List<List<NodeId>> = [best.order]
@@ -284,7 +290,7 @@ fn best_plan(graph: Graph, take best: Plan, budget: Size) -> Plan {
   }
 
   keep_if_better(edit best, graph, on_demand_order(graph))
-  search_below(graph, best, budget)
+  best
 }
 
 spec fn improves_on(candidate: Plan, start: Plan) -> Bool {
@@ -297,6 +303,7 @@ fn search_below(graph: Graph, take best: Plan, budget: Size) -> Plan {
   claim is_right(graph, result) and improves_on(result, old best)
   claim if result.is_optimal { budget > 0 and Search.find_order returned :impossible }
   claim result.is_optimal or Search.find_order returned :out_of_budget
+  claim if budget == 0 { result == old best }
   claim if succeeds { searches.Fork.new.calls.size <= budget }
 
   var search = Search.new(graph, budget)
@@ -306,6 +313,7 @@ fn search_below(graph: Graph, take best: Plan, budget: Size) -> Plan {
 
     // Wherever the budget runs out, there's a plan to return.
     invariant is_right(graph, best) and improves_on(best, old best) and not best.is_optimal
+    invariant if budget == 0 { best == old best }
     invariant searches.Fork.new.calls.size <= budget - search.budget.left
     decreases search.budget.left
 
@@ -349,22 +357,34 @@ fn as_it_is(graph: Graph, take unlimited: Plan) -> LimitedPlan {
   limited
 }
 
-// Tries the preferred order, the order as added and the one with the lowest peak. A tie in traffic
-// goes to the earlier of those.
-fn fit_lightest(graph: Graph, preferred: [NodeId], lowest: [NodeId], limit: Int) -> LimitedPlan {
+// Tries the preferred order, the order as added, the one with the lowest peak, and the one that the
+// search started from, since a lower peak can mean more traffic. A tie goes to the earlier of
+// those.
+fn fit_lightest(
+  graph: Graph,
+  preferred: [NodeId],
+  lowest: [NodeId],
+  quick: [NodeId],
+  limit: Int,
+) -> LimitedPlan {
   proved require is_valid_order(graph, preferred) and is_valid_order(graph, lowest)
-  proved require is_enough(graph, limit)
+  proved require is_valid_order(graph, quick) and is_enough(graph, limit)
   claim is_fitted(graph, result.order, limit, result)
   claim keeps_or_moves_less(result, fit(graph, preferred, limit), early_loads: false)
   claim moves_no_more(result, fit(graph, order_as_added(graph), limit))
   claim result.order == preferred
     or keeps_or_moves_less(result, fit(graph, order_as_added(graph), limit), early_loads: false)
   claim moves_no_more(result, fit(graph, lowest, limit))
+  claim moves_no_more(result, fit(graph, quick, limit))
 
   as_added = order_as_added(graph)
   var best = fit(graph, preferred, limit)
   if as_added != preferred { best = lighter(best, fit(graph, as_added, limit)) }
   if lowest != preferred and lowest != as_added { best = lighter(best, fit(graph, lowest, limit)) }
+  if quick != preferred and quick != as_added and quick != lowest {
+    best = lighter(best, fit(graph, quick, limit))
+  }
+
   best
 }
 

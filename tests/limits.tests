@@ -102,21 +102,23 @@ fn lightest_kept(graph: Graph, orders: [List<Int>], limit: Int) -> LimitedPlan? 
   orders.map(order => plan_in_order_within(graph, order, limit)).min_by(kept => kept.traffic())
 }
 
-test "a chosen order has the least traffic of mine, the one as added and the one without a limit" {
+test "a chosen order has the least traffic of mine, the one as added and those without a limit" {
   budget = each(0, 10_000)
   for seed in 0..500 {
     jobs = jobs_for(seed)
     (graph, order) = (graph_of(jobs), random_order(jobs, seed))
     (planned, improved) = (plan(graph, budget), improve(graph, order, budget))
+    (quick, quickly_improved) = (plan(graph, budget: 0), improve(graph, order, budget: 0))
     for limit in limits_up_to(jobs, min(planned.peak, improved.peak)) {
       if limit < planned.peak {
         expect plan_within(graph, limit, budget)
-          == lightest_kept(graph, [ids(jobs), planned.order], limit)
+          == lightest_kept(graph, [ids(jobs), planned.order, quick.order], limit)
       }
 
       if limit < improved.peak {
         chosen = improve_within(graph, order, limit, budget)
-        expect chosen == lightest_kept(graph, [order, ids(jobs), improved.order], limit)
+        expect chosen
+          == lightest_kept(graph, [order, ids(jobs), improved.order, quickly_improved.order], limit)
         expect_no_needless_trip(jobs, chosen, expect_replays_within(jobs, chosen, limit), limit)
       }
     }
