@@ -41,7 +41,9 @@ claim never uses Search.find_order except [search_below]
 pub const default_budget = 10_000_000
 
 // Finds an order with a low peak. The budget limits the exact search's time and memory, in units of
-// about one node or edge that it looks at. A budget of 0 turns the search off.
+// about one node or edge that it looks at. A budget of 0 turns the search off. A plan that isn't
+// called optimal can be far above the lowest peak, even on a small graph. To guard against that,
+// give `improve` an order of your own.
 pub fn plan(graph: Graph, budget: Size = default_budget) -> Plan uses nothing {
   claim is_right(graph, result)
   claim keeps_or_beats(graph, result, order_as_added(graph))
@@ -95,6 +97,7 @@ pub fn plan_in_order(graph: Graph, order: [NodeId]) -> Plan fails OrderError use
 // Like `plan`, but moves values to storage and back if that's what it takes to keep memory within
 // the limit. With `early_loads`, each load comes one run sooner if that run has room for it, so you
 // can read the value in the background. Wait for it before a run that reads it, and at the end.
+// A higher limit can give more traffic. So can a larger budget, but never more than a budget of 0.
 pub fn plan_within(
   graph: Graph,
   limit: Int,

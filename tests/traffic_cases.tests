@@ -46,3 +46,12 @@ test "an order with a lower peak isn't taken if it moves more" {
     expect (chosen.total_written, chosen.total_read) == (10, 10) and not chosen.is_optimal
   }
 }
+
+test "a higher limit may give more traffic" {
+  var graph = Graph.new()
+  for size in [7, 5, 2] { _ = graph.add(size) }
+  _ = graph.add(0, scratch_size: 6)
+  for value in [2, 1, 0] { _ = graph.add(0, [value]) }
+  expect plan_in_order_within(graph, as_added(graph), 11).traffic() == 18
+  expect plan_in_order_within(graph, as_added(graph), 12).traffic() <= 24
+}
