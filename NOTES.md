@@ -1,8 +1,7 @@
 # Notes
 
 ## Open questions about the spec
-- **What if an early load would break my limit?** It stays where it is, since rule 8 outranks moving it. With a limit of 15, a value of size 10 can't be loaded ahead of a run that takes 8. Making room would change the traffic (rule 11), and refusing would break rule 10.
-- **Which loads move, if a run has room for only some?** Each that fits beside those that have already moved, taken in the plan's order. So a small load can overtake a large one that has to stay.
+None.
 
 ## Rules that must always hold
 1. Every node runs exactly once, and only after all of its inputs.
@@ -49,7 +48,8 @@ With a memory limit:
 - Where the package chooses the order, traffic is no more than if it had kept my order, the order as added, or the order that it picks without a limit, which is `improve`'s if I supplied one. Ties in traffic go to my order, then to the order as added.
 
 With early loads:
-- I get the plan that I'd get without them, with each load moved one run earlier if that run has room for it. A load that stays comes before any that have moved up behind it.
+- I get the plan that I'd get without them, with each load moved one run earlier if that run has room for it. A load with no room stays.
+- If a run has room for only some loads, each that fits beside those that have already moved is moved, in the plan's order. So a small load can overtake a large one. A load that stays comes before any that have moved up behind it.
 - A load that moves goes directly before the last run that came ahead of it, after the releases, spills and evictions that come before that run. Loads that move together keep their order, and those of requested outputs at the end move too.
 - The runs, releases, spills and evictions stay as they are, and so do the totals and the most storage in use.
 - A value is in memory from its load step on. The peak, its step and the values alive at it describe the new steps.
