@@ -157,9 +157,9 @@ While a node runs, the memory in use is its output, its scratch space, and every
 
 It tries your order, the order in which the nodes were added and a depth-first order, and two greedy orders that are guided by each of those. It also tries working on demand, which takes the nodes that nothing reads, lowest id first, and before it runs a node, computes each input that hasn't run yet, lowest id first, in the same way. Then an exact search looks for a lower peak, until it has ruled one out or used up its budget. If the budget runs out, you get the best order so far, and `is_optimal` is false.
 
-The budget counts the nodes and edges that the search looks at. The default of 10 million takes about 0.1 to 0.3 s and 10 to 60 MB, or up to about 320 MB if thousands of nodes are ready at once. Time and memory both grow in step with it. The default usually settles a graph of 30 nodes, unless most of them are ready at once, and a much larger one if it's narrow or one node sets its peak. It can't pay to go through a whole order of more than about 25,000 nodes, so there the search never improves on the other orders. The other orders aren't counted, and take up to about 0.7 s for 100,000 nodes and 7 s for a million. bench/main.stet measures the times.
+The budget counts the nodes and edges that the search looks at. The default of 10 million takes about 0.1 to 0.3 s and 10 to 60 MB, or up to about 320 MB if thousands of nodes are ready at once. Time and memory both grow in step with it. The default usually settles a graph of 30 nodes, unless most of them are ready at once, and a much larger one if it's narrow or one node sets its peak. It can't pay to go through a whole order of more than about 25,000 nodes, so there the search never improves on the other orders. The other orders aren't counted, and take up to about a second for 100,000 nodes and 15 s for a million. bench/main.stet measures the times.
 
-If that plan is over your limit, it fits your order, the order as added, the one that it found and the best one from before the search, and takes the one with the least traffic. A tie goes to the earlier of those. To fit an order, it puts out values just before a run that wouldn't fit. It tries three rules, which pick the value that's next needed latest, the smallest, and the one with the least size per run of its wait, from its last use to its next. It drops each rule's needless trips, and takes the best result. That needn't be the least traffic possible. The budget doesn't count this work, which adds up to about a second for 100,000 nodes and 15 s for a million. Early loads take one more pass over the chosen plan, which adds about 0.3 s for a million.
+If that plan is over your limit, it fits your order, the order as added, the one that it found and the best one from before the search, and takes the one with the least traffic. A tie goes to the earlier of those. To fit an order, it puts out values just before a run that wouldn't fit. It tries three rules, which pick the value that's next needed latest, the smallest, and the one with the least size per run of its wait, from its last use to its next. It drops each rule's needless trips, and takes the best result. That needn't be the least traffic possible. The budget doesn't count this work, which usually adds up to about a second for 100,000 nodes and 15 s for a million. It can take four or five times as long if all four orders differ and nearly every value is moved. Early loads take one more pass over the chosen plan, which adds about 0.3 s for a million.
 
 ## What isn't promised
 
