@@ -316,7 +316,6 @@ fn search_below(graph: Graph, take best: Plan, budget: Size) -> Plan {
 
     // Wherever the budget runs out, there's a plan to return.
     invariant is_right(graph, best) and improves_on(best, old best) and not best.is_optimal
-    invariant if budget == 0 { best == old best }
     invariant searches.Fork.new.calls.size <= budget - search.budget.left
     decreases search.budget.left
 

@@ -76,6 +76,8 @@ fn load_ahead_of(edit ledger: Ledger, node: NodeId, later: [LimitedStep], limit:
   room = limit - nodes[node].output_size - nodes[node].scratch_size
   for at, step in later {
     invariant ledger.has_same_runs_as(old ledger) and ledger.memory.total_size <= room
+
+    // Only loads that were due before the next run have been made.
     invariant is_ahead(graph, ledger.steps, old ledger.steps, later)
     invariant every value in 0..nodes.size {
       if is_due(later[at..], value) { is_due(later, value) }
