@@ -1,4 +1,4 @@
-import ../tests/model { graph_of, least_peak, random_jobs }
+import ../tests/support/model { graph_of, least_peak, random_jobs }
 
 test "no order gets below the bound" {
   for seed in 0..1000 {

@@ -1,5 +1,5 @@
 import graph as digraph
-import ../tests/model { graph_of, order_on_demand, random_jobs, random_pipeline }
+import ../tests/support/model { graph_of, order_on_demand, random_jobs, random_pipeline }
 
 test "a branch is finished before the next one starts" {
   var graph = Graph.new()

@@ -1,4 +1,4 @@
-import ../tests/model { graph_of, random_jobs, random_order }
+import ../tests/support/model { graph_of, random_jobs, random_order }
 
 test "undoing a run leaves the evaluation as it was" {
   for seed in 0..100 {

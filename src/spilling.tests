@@ -1,5 +1,5 @@
-import ../tests/limit_model { HandRule, refusal, traffic_by_hand }
-import ../tests/model { graph_of, random_loop, random_order }
+import ../tests/support/limit_model { HandRule, refusal, traffic_by_hand }
+import ../tests/support/model { graph_of, random_loop, random_order }
 
 const rules: List<Rule> = [:needed_latest, :smallest, :least_size_per_wait]
 

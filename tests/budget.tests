@@ -1,21 +1,16 @@
 import tasks
 import ../lowmem { Graph, Plan, improve, plan }
-import ./model { graph_of, random_jobs }
+import ./support/helpers { as_added }
+import ./support/sample_graphs { tree }
+import ./support/model { graph_of, random_jobs }
 
 type Call = plan | improve
 
 fn plan_by(call: Call, graph: Graph, budget: Size) -> Plan {
   match call {
     :plan => plan(graph, budget)
-    :improve => improve(graph, List.filled_by(graph.nodes.size, id => id), budget)
+    :improve => improve(graph, as_added(graph), budget)
   }
-}
-
-// A full binary tree. No bound settles it, so the search has to look.
-fn tree(leaf_count: Size) -> Graph {
-  var graph = Graph.new(), level = List.filled_by(leaf_count, _ => graph.add(1))
-  while level.size > 1 { level = level.chunks(2).map(pair => graph.add(1, pair)) }
-  graph
 }
 
 // The search runs the loose nodes first, and at each of them the rest are all ready.

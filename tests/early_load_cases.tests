@@ -3,27 +3,14 @@
 import ../lowmem {
   Graph, LimitError, LimitedPlan, improve_within, plan_in_order_within, plan_within,
 }
-import ./limit_cases { as_added, stamped_photo, totals }
-
-fn kept_early(graph: Graph, limit: Int) -> LimitedPlan {
-  plan_in_order_within(graph, as_added(graph), limit, early_loads: true)
-}
-
-fn early_each_way(graph: Graph, limit: Int) -> List<LimitedPlan> {
-  [
-    plan_within(graph, limit, early_loads: true),
-    improve_within(graph, as_added(graph), limit, early_loads: true),
-    kept_early(graph, limit),
-  ]
-}
+import ./support/helpers { as_added, each_way, kept, kept_early, totals }
+import ./support/sample_graphs { add_delayed_read, stamped_photo }
 
 // Node 0 has to make way for node 1, and isn't read until after node 2, which has this scratch.
 fn delayed_read(scratch_size: Size) -> Graph {
   var graph = Graph.new()
-  source = graph.add(10)
-  _ = graph.add(0, scratch_size: 15)
-  other = graph.add(2, scratch_size: scratch_size)
-  graph.request(graph.add(1, [source, other]))
+  (_, _, _, reader) = add_delayed_read(edit graph, scratch_size)
+  graph.request(reader)
   graph
 }
 
@@ -44,7 +31,7 @@ test "a load comes one run sooner, but only if that's asked for" {
   expect early.peak == 15 and early.peak_step == 2 and early.alive_at_peak == [1]
   expect totals(early) == (10, 10, 10)
 
-  late = plan_in_order_within(graph, as_added(graph), 15)
+  late = kept(graph, 15)
   expect late.steps == early.steps[..4] + [:run(2), :load(0)] + early.steps[6..]
 }
 
@@ -55,13 +42,13 @@ test "an early load can raise the peak, as far as the limit" {
   expect early.peak == 18 and early.peak_step == 5 and early.alive_at_peak == [0, 2]
   expect totals(early) == (10, 10, 10)
 
-  late = plan_in_order_within(graph, as_added(graph), limit)
+  late = kept(graph, limit)
   expect late.peak == 15 and late.peak_step == 2
 }
 
 test "a load stays where it is if the run before it has no room" {
   (graph, limit) = (delayed_read(scratch_size: 6), each(17, 15))
-  expect kept_early(graph, limit) == plan_in_order_within(graph, as_added(graph), limit)
+  expect kept_early(graph, limit) == kept(graph, limit)
 }
 
 test "a requested output is loaded before the last run" {
@@ -71,7 +58,7 @@ test "a requested output is loaded before the last run" {
   graph.request(graph.add(3, [hungry]))
   graph.request(first)
 
-  for early in early_each_way(graph, 15) {
+  for early in each_way(graph, as_added(graph), 15, early_loads: true) {
     expect early.steps
       == [:run(0), :run(1), :spill(0), :run(2), :release(1), :load(0), :run(3), :release(2)]
     expect early.peak == 15 and early.peak_step == 3 and early.alive_at_peak == [1, 2]
@@ -83,7 +70,7 @@ test "a requested output that made way for the last run is still loaded after it
   var graph = Graph.new()
   for _ in 0..2 { graph.request(graph.add(10, scratch_size: 5)) }
 
-  for early in early_each_way(graph, 20) {
+  for early in each_way(graph, as_added(graph), 20, early_loads: true) {
     expect early.steps == [:run(0), :spill(0), :run(1), :load(0)]
   }
 
@@ -190,7 +177,7 @@ test "a plan with no loads is unchanged, and still optimal" {
 }
 
 test "an empty graph gets an empty plan" {
-  for early in early_each_way(Graph.new(), 0) {
+  for early in each_way(Graph.new(), [], 0, early_loads: true) {
     expect early.steps.is_empty() and early.peak == 0 and early.peak_step is none
   }
 }

@@ -4,25 +4,8 @@ import ../lowmem {
   EarlyNode, Graph, LimitError, LimitedPlan, NodeId, OrderError, default_budget, improve_within,
   plan, plan_in_order_within, plan_within,
 }
-
-pub fn as_added(graph: Graph) -> List<NodeId> { List.filled_by(graph.nodes.size, id => id) }
-
-fn kept(graph: Graph, limit: Int) -> LimitedPlan {
-  plan_in_order_within(graph, as_added(graph), limit)
-}
-
-pub fn totals(planned: LimitedPlan) -> (i128, i128, Int) {
-  (planned.total_written, planned.total_read, planned.peak_storage)
-}
-
-pub fn stamped_photo() -> Graph {
-  var graph = Graph.new()
-  photo = graph.add(48)
-  logo = graph.add(20)
-  small = graph.add(6, [photo], scratch_size: 30)
-  graph.request(graph.add(6, [logo, small]))
-  graph
-}
+import ./support/helpers { each_way, kept, totals }
+import ./support/sample_graphs { stamped_photo, training_run }
 
 test "nothing is moved if another order fits" {
   graph = stamped_photo()
@@ -67,10 +50,10 @@ test "an invalid order is refused before the limit is" {
 }
 
 test "an empty graph fits a limit of 0" {
-  graph = Graph.new()
-  planned = each(kept(graph, 0), plan_within(graph, 0), improve_within(graph, [], 0))
-  expect planned.steps.is_empty() and planned.peak == 0 and planned.peak_step is none
-  expect totals(planned) == (0, 0, 0)
+  for planned in each_way(Graph.new(), [], 0) {
+    expect planned.steps.is_empty() and planned.peak == 0 and planned.peak_step is none
+    expect totals(planned) == (0, 0, 0)
+  }
 }
 
 // Each pair has a node with scratch space, and then one that reads node 0.
@@ -163,19 +146,8 @@ test "a requested output can be spilled, and is loaded at the end" {
   expect plan_within(graph, 19) fails LimitError { least_limit: 20, needed_by: :requested_outputs }
 }
 
-// The second half of the nodes read the first half's outputs, in reverse.
-fn training_run() -> Graph {
-  var graph = Graph.new(), last = graph.add(10)
-  for id in 1..100 {
-    last = graph.add(10, if id > 50 { [last, 99 - id] } else { [last] })
-  }
-
-  graph.request(last)
-  graph
-}
-
 test "a training run stores its earliest values, whatever the budget" {
-  graph = training_run()
+  graph = training_run(100)
   expect plan(graph).peak == 510
 
   planned = plan_within(graph, 100, budget: each(0, default_budget))

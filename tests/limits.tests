@@ -4,11 +4,11 @@ import ../lowmem {
   Graph, LimitError, LimitedPlan, Plan, improve, improve_within, plan, plan_in_order,
   plan_in_order_within, plan_within,
 }
-import ./limit_model {
+import ./support/limit_model {
   HandRule, expect_no_needless_trip, expect_no_other_wait, expect_replays_within, refusal,
   traffic_by_hand, with_early_loads,
 }
-import ./model { Job, graph_of, ids, random_jobs, random_loop, random_order }
+import ./support/model { Job, graph_of, ids, random_jobs, random_loop, random_order }
 
 // With few requests, there's more between the least limit and the peak.
 fn jobs_for(seed: Int) -> List<Job> {

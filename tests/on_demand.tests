@@ -3,8 +3,9 @@
 import ../lowmem {
   Graph, NodeId, default_budget, improve, improve_within, plan, plan_in_order, plan_within,
 }
-import ./limit_cases { as_added }
-import ./model { graph_of, order_on_demand, random_jobs, random_order, random_pipeline }
+import ./support/helpers { as_added }
+import ./support/sample_graphs { add_video }
+import ./support/model { graph_of, order_on_demand, random_jobs, random_order, random_pipeline }
 
 // With no order, and with the order as added supplied to be improved.
 fn chosen_peaks(graph: Graph, budget: Size) -> List<Int> {
@@ -16,13 +17,6 @@ fn expect_nothing_moved(graph: Graph, limit: Int, budget: Size) {
     expect plan_within(graph, limit, budget, early_loads).traffic() == 0
     expect improve_within(graph, as_added(graph), limit, budget, early_loads).traffic() == 0
   }
-}
-
-// Files are decoded into frames, and each frame is compared with the next. Returns the differences.
-fn add_video(edit graph: Graph, file_count: Size) -> List<NodeId> {
-  files = List.filled_by(file_count, i => graph.add(10 + i % 3))
-  frames = files.map(file => graph.add(100, [file]))
-  List.filled_by(file_count - 1, i => graph.add(1, frames[i..i + 2]))
 }
 
 test "frames are decoded and compared one at a time" {

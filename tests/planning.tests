@@ -1,5 +1,6 @@
 import ../lowmem { Graph, default_budget, improve, plan, plan_in_order }
-import ./model { expect_replays, graph_of, random_jobs, random_order }
+import ./support/helpers { as_added }
+import ./support/model { expect_replays, graph_of, random_jobs, random_order }
 
 test "pages are loaded and summarized one at a time" {
   var graph = Graph.new()
@@ -43,7 +44,7 @@ test "sizes that add up to the largest Int don't overflow" {
     layer = [graph.add(1 << 56, layer), graph.add(1 << 56, layer)]
   }
 
-  everything = List.filled_by(graph.nodes.size, id => id)
+  everything = as_added(graph)
   _ = graph.add(1 << 56, everything, scratch_size: (1 << 56) - 1)
   expect plan(graph).peak == Int.max_value()
 }
@@ -74,15 +75,15 @@ test "when orders tie, the supplied one is kept, or else the one that the nodes 
   for seed in 0..500 {
     jobs = random_jobs(seed, seed % 12)
     (graph, supplied) = (graph_of(jobs), random_order(jobs, seed))
-    as_added = plan_in_order(graph, List.filled_by(jobs.size, id => id))
+    added = plan_in_order(graph, as_added(graph))
     planned = plan(graph, budget)
-    expect planned.peak < as_added.peak or planned.order == as_added.order
+    expect planned.peak < added.peak or planned.order == added.order
 
     improved = improve(graph, supplied, budget)
     if improved.peak == plan_in_order(graph, supplied).peak {
       expect improved.order == supplied
     } else {
-      expect improved.peak < as_added.peak or improved.order == as_added.order
+      expect improved.peak < added.peak or improved.order == added.order
     }
   }
 }

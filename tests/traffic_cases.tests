@@ -3,31 +3,19 @@
 import ../lowmem {
   Graph, LimitedStep, default_budget, improve_within, plan, plan_in_order_within, plan_within,
 }
-import ./limit_cases { as_added, totals }
-
-// A loop that's slightly over a limit of 1,021 units, while values of 11 and 1,000 sit idle.
-fn loop_beside_idle_values(unit: Size) -> Graph {
-  var graph = Graph.new()
-  (busy, small, large) = (graph.add(10 * unit), graph.add(11 * unit), graph.add(1000 * unit))
-  for _ in 0..200 {
-    _ = graph.add(0, scratch_size: 10 * unit)
-    _ = graph.add(0, [busy])
-  }
-
-  for idle in [small, large] { _ = graph.add(0, [idle]) }
-  graph
-}
+import ./support/helpers { as_added, kept, kept_early, totals }
+import ./support/sample_graphs { loop_beside_idle_values }
 
 test "a small idle value makes room for a whole loop" {
   unit = each(1, 1 << 46)
-  graph = loop_beside_idle_values(unit)
-  planned = plan_in_order_within(graph, as_added(graph), 1021 * unit)
+  graph = loop_beside_idle_values(turn_count: 200, unit: unit)
+  planned = kept(graph, 1021 * unit)
   runs = as_added(graph).map(id => LimitedStep.run(id))
   expect totals(planned) == (11 * unit, 11 * unit, 11 * unit)
   expect planned.steps.filter(step => step is not :release(_))
     == runs[..3] + [:spill(1)] + runs[3..403] + [:load(1)] + runs[403..]
 
-  early = plan_in_order_within(graph, as_added(graph), 1021 * unit, early_loads: true)
+  early = kept_early(graph, 1021 * unit)
   expect totals(early) == totals(planned)
 }
 
@@ -52,6 +40,6 @@ test "a higher limit may give more traffic" {
   for size in [7, 5, 2] { _ = graph.add(size) }
   _ = graph.add(0, scratch_size: 6)
   for value in [2, 1, 0] { _ = graph.add(0, [value]) }
-  expect plan_in_order_within(graph, as_added(graph), 11).traffic() == 18
-  expect plan_in_order_within(graph, as_added(graph), 12).traffic() <= 24
+  expect kept(graph, 11).traffic() == 18
+  expect kept(graph, 12).traffic() <= 24
 }

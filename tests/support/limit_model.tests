@@ -1,7 +1,7 @@
 // A slow, plain model of the rules for a memory limit. Like model.tests, it shares no code with the
 // package.
 
-import ../lowmem { LimitError, LimitedPlan, LimitedStep }
+import ../../lowmem { LimitError, LimitedPlan, LimitedStep }
 import ./model { Job, ids, is_needed_after }
 
 fn size_of(jobs: [Job], values: [Int]) -> Int { values.sum(value => Int(jobs[value].size)) }

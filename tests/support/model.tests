@@ -2,7 +2,7 @@
 // graph, so that it shares no code with the package.
 
 import random
-import ../lowmem { Graph, Plan }
+import ../../lowmem { Graph, Plan }
 
 pub data Job { size: Size, scratch: Size, inputs: List<Int>, is_requested: Bool }
 
