@@ -4,6 +4,7 @@ import ../lowmem {
   Graph, LimitError, LimitedPlan, Plan, improve, improve_within, plan, plan_in_order,
   plan_in_order_within, plan_within,
 }
+import ./support/helpers { each_way }
 import ./support/limit_model {
   HandRule, expect_no_needless_trip, expect_no_other_wait, expect_replays_within, refusal,
   traffic_by_hand, with_early_loads,
@@ -25,33 +26,15 @@ fn limits_up_to(jobs: [Job], peak: Int) -> List<Int> {
   limits
 }
 
-test "a kept order fits the limit with no needless trip, and no more traffic than by hand" {
-  for seed in 0..500 {
-    jobs = jobs_for(seed)
-    (graph, order) = (graph_of(jobs), random_order(jobs, seed))
-    for limit in limits_up_to(jobs, plan_in_order(graph, order).peak) {
-      planned = plan_in_order_within(graph, order, limit)
-      expect planned.order == order and not planned.is_optimal
-      expect_no_needless_trip(jobs, planned, expect_replays_within(jobs, planned, limit), limit)
-      for rule in HandRule.all {
-        expect planned.traffic() <= traffic_by_hand(jobs, order, limit, rule)
-      }
-    }
-  }
-}
-
-test "no way of planning has more traffic than a hand rule gives for its order" {
+test "each plan fits its limit, with no needless trip and no more traffic than any hand rule" {
   early_loads = each(false, true)
-  for seed in 0..300 {
+  for seed in 0..500 {
     for jobs in [jobs_for(seed), random_loop(seed)] {
       (graph, order, budget) = (graph_of(jobs), random_order(jobs, seed), 10_000)
       for limit in limits_up_to(jobs, plan_in_order(graph, order).peak) {
-        plans = [
-          plan_in_order_within(graph, order, limit, early_loads),
-          plan_within(graph, limit, budget, early_loads),
-          improve_within(graph, order, limit, budget, early_loads),
-        ]
-
+        plans = each_way(graph, order, limit, budget, early_loads)
+        [_, _, in_order] = plans
+        expect in_order.order == order and not in_order.is_optimal
         for planned in plans {
           in_use = expect_replays_within(jobs, planned, limit, early_loads)
           expect_no_needless_trip(jobs, planned, in_use, limit)
