@@ -1,4 +1,5 @@
-import ./tests/support/model { graph_of, random_jobs, random_order }
+import ./tests/support/model { graph_of }
+import ./tests/support/random_graphs { random_jobs, random_order }
 
 // The lowest peak of the guide, and of the greedy orders that it guides.
 fn best_peak_from(graph: Graph, guide: [NodeId]) -> Int {

@@ -1,4 +1,5 @@
-import ../tests/support/model { graph_of, least_peak, random_jobs }
+import ../tests/support/model { graph_of, least_peak }
+import ../tests/support/random_graphs { random_jobs }
 
 test "no order gets below the bound" {
   for seed in 0..1000 {

@@ -1,5 +1,6 @@
 import graph as digraph
-import ../tests/support/model { graph_of, order_on_demand, random_jobs, random_pipeline }
+import ../tests/support/model { graph_of, order_on_demand }
+import ../tests/support/random_graphs { random_jobs, random_pipeline }
 
 test "a branch is finished before the next one starts" {
   var graph = Graph.new()

@@ -1,4 +1,5 @@
-import ../tests/support/model { graph_of, random_jobs, random_order }
+import ../tests/support/model { graph_of }
+import ../tests/support/random_graphs { random_jobs, random_order }
 
 test "undoing a run leaves the evaluation as it was" {
   for seed in 0..100 {

@@ -1,4 +1,5 @@
-import ../tests/support/model { graph_of, random_jobs, random_order }
+import ../tests/support/model { graph_of }
+import ../tests/support/random_graphs { random_jobs, random_order }
 
 test "a node that releases memory runs ahead of its place in the guide" {
   var graph = Graph.new()

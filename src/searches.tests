@@ -1,4 +1,5 @@
-import ../tests/support/model { graph_of, least_peak, random_jobs, random_order }
+import ../tests/support/model { graph_of, least_peak }
+import ../tests/support/random_graphs { random_jobs, random_order }
 import ./plans { schedule }
 
 // Independent chains, each of which swells and then shrinks. There are 4^count sets to search.

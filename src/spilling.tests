@@ -1,5 +1,6 @@
 import ../tests/support/limit_model { HandRule, refusal, traffic_by_hand }
-import ../tests/support/model { graph_of, random_loop, random_order }
+import ../tests/support/model { graph_of }
+import ../tests/support/random_graphs { random_loop, random_order }
 
 const rules: List<Rule> = [:needed_latest, :smallest, :least_size_per_wait]
 

@@ -2,7 +2,8 @@ import tasks
 import ../lowmem { Graph, Plan, improve, plan }
 import ./support/helpers { as_added }
 import ./support/sample_graphs { tree }
-import ./support/model { graph_of, random_jobs }
+import ./support/model { graph_of }
+import ./support/random_graphs { random_jobs }
 
 type Call = plan | improve
 

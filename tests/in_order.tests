@@ -1,5 +1,6 @@
 import ../lowmem { Graph, plan_in_order }
-import ./support/model { expect_replays, graph_of, random_jobs, random_order }
+import ./support/model { expect_replays, graph_of }
+import ./support/random_graphs { random_jobs, random_order }
 
 test "a value lives until its last consumer finishes, and scratch only while its node runs" {
   var graph = Graph.new()

@@ -9,27 +9,15 @@ import ./support/limit_model {
   HandRule, expect_no_needless_trip, expect_no_other_wait, expect_replays_within, refusal,
   traffic_by_hand, with_early_loads,
 }
-import ./support/model { Job, graph_of, ids, random_jobs, random_loop, random_order }
-
-// With few requests, there's more between the least limit and the peak.
-fn jobs_for(seed: Int) -> List<Job> {
-  var jobs = random_jobs(seed, seed % 25)
-  for id, edit job in jobs { job.is_requested = job.is_requested and id % 3 == 0 }
-  jobs
-}
-
-// From the least limit that can be met up to a peak.
-fn limits_up_to(jobs: [Job], peak: Int) -> List<Int> {
-  least = refusal(jobs).least_limit
-  var limits = List.filled_by(4, i => least + (peak - least) * i / 4) + [max(least, peak - 1), peak]
-  limits.dedup()
-  limits
+import ./support/model { Job, graph_of, ids }
+import ./support/random_graphs {
+  jobs_with_few_requests, limits_up_to, random_jobs, random_loop, random_order,
 }
 
 test "each plan fits its limit, with no needless trip and no more traffic than any hand rule" {
   early_loads = each(false, true)
   for seed in 0..500 {
-    for jobs in [jobs_for(seed), random_loop(seed)] {
+    for jobs in [jobs_with_few_requests(seed), random_loop(seed)] {
       (graph, order, budget) = (graph_of(jobs), random_order(jobs, seed), 10_000)
       for limit in limits_up_to(jobs, plan_in_order(graph, order).peak) {
         plans = each_way(graph, order, limit, budget, early_loads)
@@ -69,7 +57,7 @@ fn expect_unmoved(limited: LimitedPlan, unlimited: Plan) {
 test "a plan that fits without the limit is returned as it is" {
   budget = each(0, 10_000)
   for seed in 0..300 {
-    jobs = jobs_for(seed)
+    jobs = jobs_with_few_requests(seed)
     (graph, order) = (graph_of(jobs), random_order(jobs, seed))
     planned = plan(graph, budget)
     expect_unmoved(plan_within(graph, planned.peak, budget), planned)
@@ -88,7 +76,7 @@ fn lightest_kept(graph: Graph, orders: [List<Int>], limit: Int) -> LimitedPlan? 
 test "a chosen order has the least traffic of mine, the one as added and those without a limit" {
   budget = each(0, 10_000)
   for seed in 0..500 {
-    jobs = jobs_for(seed)
+    jobs = jobs_with_few_requests(seed)
     (graph, order) = (graph_of(jobs), random_order(jobs, seed))
     (planned, improved) = (plan(graph, budget), improve(graph, order, budget))
     (quick, quickly_improved) = (plan(graph, budget: 0), improve(graph, order, budget: 0))
@@ -110,7 +98,7 @@ test "a chosen order has the least traffic of mine, the one as added and those w
 
 test "no budget gives more traffic than a budget of 0" {
   for seed in 0..500 {
-    jobs = jobs_for(seed)
+    jobs = jobs_with_few_requests(seed)
     (graph, order) = (graph_of(jobs), random_order(jobs, seed))
     for limit in limits_up_to(jobs, plan(graph, budget: 0).peak) {
       planned = plan_within(graph, limit, budget: 0)
@@ -136,7 +124,7 @@ fn expect_only_loads_moved(jobs: [Job], early: LimitedPlan, late: LimitedPlan, l
 
 test "asking for early loads moves each load that the limit lets move, and nothing else" {
   for seed in 0..500 {
-    jobs = jobs_for(seed)
+    jobs = jobs_with_few_requests(seed)
     (graph, order, budget) = (graph_of(jobs), random_order(jobs, seed), 10_000)
     for limit in limits_up_to(jobs, plan_in_order(graph, order).peak) {
       kept = plan_in_order_within(graph, order, limit, early_loads: true)

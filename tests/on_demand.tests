@@ -5,7 +5,8 @@ import ../lowmem {
 }
 import ./support/helpers { as_added }
 import ./support/sample_graphs { add_video }
-import ./support/model { graph_of, order_on_demand, random_jobs, random_order, random_pipeline }
+import ./support/model { graph_of, order_on_demand }
+import ./support/random_graphs { random_jobs, random_order, random_pipeline }
 
 // With no order, and with the order as added supplied to be improved.
 fn chosen_peaks(graph: Graph, budget: Size) -> List<Int> {

@@ -1,5 +1,6 @@
 import ../lowmem { Graph, improve, plan, plan_in_order }
-import ./support/model { expect_replays, graph_of, least_peak, random_jobs, random_order }
+import ./support/model { expect_replays, graph_of, least_peak }
+import ./support/random_graphs { random_jobs, random_order }
 
 test "a small graph gets the lowest peak of all its orders" {
   var wins = 0

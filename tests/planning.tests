@@ -1,6 +1,7 @@
 import ../lowmem { Graph, default_budget, improve, plan, plan_in_order }
 import ./support/helpers { as_added }
-import ./support/model { expect_replays, graph_of, random_jobs, random_order }
+import ./support/model { expect_replays, graph_of }
+import ./support/random_graphs { random_jobs, random_order }
 
 test "pages are loaded and summarized one at a time" {
   var graph = Graph.new()
