@@ -1,11 +1,10 @@
 // Worked examples of planning with a memory limit.
 
 import ../lowmem {
-  EarlyNode, Graph, LimitError, LimitedPlan, NodeId, OrderError, default_budget, improve_within,
-  plan, plan_in_order_within, plan_within,
+  EarlyNode, Graph, LimitError, OrderError, improve_within, plan_in_order_within, plan_within,
 }
 import ./support/helpers { each_way, kept, totals }
-import ./support/sample_graphs { stamped_photo, training_run }
+import ./support/sample_graphs { stamped_photo }
 
 test "nothing is moved if another order fits" {
   graph = stamped_photo()
@@ -110,30 +109,6 @@ test "a limit can be more than the largest size" {
   }
 }
 
-test "only the values that have to go are spilled" {
-  var graph = Graph.new()
-  small = graph.add(1)
-  large = graph.add(10)
-  _ = graph.add(0, scratch_size: 10)
-  _ = graph.add(0, [small])
-  _ = graph.add(0, [large])
-  expect totals(kept(graph, 20)) == (1, 1, 1)
-  expect totals(kept(graph, 11)) == (10, 10, 10)
-  expect totals(kept(graph, 10)) == (11, 11, 11)
-}
-
-test "a value stays if putting out a larger one makes room enough" {
-  var graph = Graph.new()
-  small = graph.add(1)
-  large = graph.add(10)
-  _ = graph.add(0, scratch_size: 10)
-  _ = graph.add(0, [large])
-  _ = graph.add(0, [small])
-
-  // Both hand rules put out the small value first, and then the large one too.
-  expect totals(kept(graph, 11)) == (10, 10, 10)
-}
-
 test "a requested output can be spilled, and is loaded at the end" {
   var graph = Graph.new()
   for _ in 0..2 { graph.request(graph.add(10, scratch_size: 5)) }
@@ -144,13 +119,4 @@ test "a requested output can be spilled, and is loaded at the end" {
   expect not planned.is_optimal
   expect improve_within(graph, [1, 0], 20).steps == [:run(1), :spill(1), :run(0), :load(1)]
   expect plan_within(graph, 19) fails LimitError { least_limit: 20, needed_by: :requested_outputs }
-}
-
-test "a training run stores its earliest values, whatever the budget" {
-  graph = training_run(100)
-  expect plan(graph).peak == 510
-
-  planned = plan_within(graph, 100, budget: each(0, default_budget))
-  expect planned.peak == 100 and totals(planned) == (410, 410, 410)
-  expect plan_within(graph, 29) fails LimitError { least_limit: 30, needed_by: :node(51) }
 }

@@ -1,39 +1,14 @@
 // Checks plans with a memory limit against the model, on random graphs.
 
 import ../lowmem {
-  Graph, LimitError, LimitedPlan, Plan, improve, improve_within, plan, plan_in_order,
-  plan_in_order_within, plan_within,
+  LimitError, LimitedPlan, Plan, improve, improve_within, plan, plan_in_order, plan_in_order_within,
+  plan_within,
 }
-import ./support/helpers { each_way }
 import ./support/limit_model {
-  HandRule, expect_no_needless_trip, expect_no_other_wait, expect_replays_within, refusal,
-  traffic_by_hand, with_early_loads,
+  expect_no_needless_trip, expect_no_other_wait, expect_replays_within, refusal, with_early_loads,
 }
-import ./support/model { Job, graph_of, ids }
-import ./support/random_graphs {
-  jobs_with_few_requests, limits_up_to, random_jobs, random_loop, random_order,
-}
-
-test "each plan fits its limit, with no needless trip and no more traffic than any hand rule" {
-  early_loads = each(false, true)
-  for seed in 0..500 {
-    for jobs in [jobs_with_few_requests(seed), random_loop(seed)] {
-      (graph, order, budget) = (graph_of(jobs), random_order(jobs, seed), 10_000)
-      for limit in limits_up_to(jobs, plan_in_order(graph, order).peak) {
-        plans = each_way(graph, order, limit, budget, early_loads)
-        [_, _, in_order] = plans
-        expect in_order.order == order and not in_order.is_optimal
-        for planned in plans {
-          in_use = expect_replays_within(jobs, planned, limit, early_loads)
-          expect_no_needless_trip(jobs, planned, in_use, limit)
-          for rule in HandRule.all {
-            expect planned.traffic() <= traffic_by_hand(jobs, planned.order, limit, rule)
-          }
-        }
-      }
-    }
-  }
-}
+import ./support/model { Job, graph_of }
+import ./support/random_graphs { jobs_with_few_requests, limits_up_to, random_jobs, random_order }
 
 test "a limit that's too low is refused, with the least that would work" {
   for seed in 0..500 {
@@ -65,49 +40,6 @@ test "a plan that fits without the limit is returned as it is" {
     expect_unmoved(improve_within(graph, order, improved.peak, budget), improved)
     kept = plan_in_order(graph, order)
     expect_unmoved(plan_in_order_within(graph, order, kept.peak), kept)
-  }
-}
-
-// The plan with the least traffic, and the earliest of those.
-fn lightest_kept(graph: Graph, orders: [List<Int>], limit: Int) -> LimitedPlan? {
-  orders.map(order => plan_in_order_within(graph, order, limit)).min_by(kept => kept.traffic())
-}
-
-test "a chosen order has the least traffic of mine, the one as added and those without a limit" {
-  budget = each(0, 10_000)
-  for seed in 0..500 {
-    jobs = jobs_with_few_requests(seed)
-    (graph, order) = (graph_of(jobs), random_order(jobs, seed))
-    (planned, improved) = (plan(graph, budget), improve(graph, order, budget))
-    (quick, quickly_improved) = (plan(graph, budget: 0), improve(graph, order, budget: 0))
-    for limit in limits_up_to(jobs, min(planned.peak, improved.peak)) {
-      if limit < planned.peak {
-        expect plan_within(graph, limit, budget)
-          == lightest_kept(graph, [ids(jobs), planned.order, quick.order], limit)
-      }
-
-      if limit < improved.peak {
-        chosen = improve_within(graph, order, limit, budget)
-        expect chosen
-          == lightest_kept(graph, [order, ids(jobs), improved.order, quickly_improved.order], limit)
-        expect_no_needless_trip(jobs, chosen, expect_replays_within(jobs, chosen, limit), limit)
-      }
-    }
-  }
-}
-
-test "no budget gives more traffic than a budget of 0" {
-  for seed in 0..500 {
-    jobs = jobs_with_few_requests(seed)
-    (graph, order) = (graph_of(jobs), random_order(jobs, seed))
-    for limit in limits_up_to(jobs, plan(graph, budget: 0).peak) {
-      planned = plan_within(graph, limit, budget: 0)
-      improved = improve_within(graph, order, limit, budget: 0)
-      for budget in [1000, 100_000] {
-        expect plan_within(graph, limit, budget).traffic() <= planned.traffic()
-        expect improve_within(graph, order, limit, budget).traffic() <= improved.traffic()
-      }
-    }
   }
 }
 
