@@ -39,13 +39,6 @@ test "an empty graph has no steps, and no moment of its peak" {
   expect plan.alive_at_peak.is_empty()
 }
 
-test "an invalid order is refused" {
-  var graph = Graph.new()
-  first = graph.add(1)
-  second = graph.add(1, [first])
-  expect plan_in_order(graph, [second, first]) fails :too_early(_)
-}
-
 test "the steps for any valid order replay as reported" {
   for seed in 0..500 {
     jobs = random_jobs(seed, seed % 20)

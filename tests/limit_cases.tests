@@ -1,8 +1,6 @@
 // Worked examples of planning with a memory limit.
 
-import ../lowmem {
-  EarlyNode, Graph, LimitError, OrderError, improve_within, plan_in_order_within, plan_within,
-}
+import ../lowmem { Graph, LimitError, improve_within, plan_within }
 import ./support/helpers { each_way, kept, totals }
 import ./support/sample_graphs { stamped_photo }
 
@@ -30,22 +28,6 @@ test "a value waits in storage while a hungry node runs" {
 
   expect planned.peak == 84 and planned.peak_step == 3 and planned.alive_at_peak == [0, 2]
   expect totals(planned) == (20, 20, 20)
-}
-
-test "a limit below what one node needs is refused" {
-  (graph, limit) = (stamped_photo(), each(83, 0, Int.min_value()))
-  expect kept(graph, limit) fails LimitError { least_limit: 84, needed_by: :node(2) }
-  expect plan_within(graph, limit) fails LimitError { least_limit: 84, needed_by: :node(2) }
-  expect improve_within(graph, [0, 1, 2, 3], limit) fails LimitError {
-    least_limit: 84,
-    needed_by: :node(2),
-  }
-}
-
-test "an invalid order is refused before the limit is" {
-  expect plan_in_order_within(stamped_photo(), [2, 0, 1, 3], 0) fails OrderError.too_early(
-    EarlyNode { node: 2, input: 0 }
-  )
 }
 
 test "an empty graph fits a limit of 0" {

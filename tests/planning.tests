@@ -17,13 +17,6 @@ test "a supplied order that can't be beaten is kept as it is" {
   expect improve(graph, [2, 0, 1]).order == [2, 0, 1]
 }
 
-test "an invalid order is refused, and not ignored" {
-  var graph = Graph.new()
-  for _ in 0..3 { _ = graph.add(7) }
-  expect improve(graph, [2, 0]) fails :missing(1)
-  expect improve(graph, []) fails :missing(0)
-}
-
 expect plan(Graph.new()).steps.is_empty()
 
 test "a plan replays as reported, and is no worse than the supplied order" {

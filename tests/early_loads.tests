@@ -1,9 +1,14 @@
-// Worked examples of starting loads one run early.
+// Which loads start one run early, and what that leaves as it is.
 
 import ../lowmem {
-  Graph, LimitError, LimitedPlan, improve_within, plan_in_order_within, plan_within,
+  Graph, LimitError, LimitedPlan, improve_within, plan_in_order, plan_in_order_within, plan_within,
 }
 import ./support/helpers { as_added, each_way, kept, kept_early, totals }
+import ./support/limit_model {
+  expect_no_needless_trip, expect_no_other_wait, expect_replays_within, with_early_loads,
+}
+import ./support/model { Job, graph_of }
+import ./support/random_graphs { jobs_with_few_requests, limits_up_to, random_order }
 import ./support/sample_graphs { add_delayed_read, stamped_photo }
 
 // Node 0 has to make way for node 1, and isn't read until after node 2, which has this scratch.
@@ -179,5 +184,31 @@ test "a plan with no loads is unchanged, and still optimal" {
 test "an empty graph gets an empty plan" {
   for early in each_way(Graph.new(), [], 0, early_loads: true) {
     expect early.steps.is_empty() and early.peak == 0 and early.peak_step is none
+  }
+}
+
+fn expect_only_loads_moved(jobs: [Job], early: LimitedPlan, late: LimitedPlan, limit: Int) {
+  expect early.steps == with_early_loads(jobs, late.steps, limit)
+  expect early.order == late.order and early.is_optimal == late.is_optimal
+  expect (early.total_written, early.total_read) == (late.total_written, late.total_read)
+  expect early.peak_storage == late.peak_storage
+
+  in_use = expect_replays_within(jobs, early, limit, early_loads: true)
+  expect_no_needless_trip(jobs, early, in_use, limit)
+  expect_no_other_wait(jobs, early.steps)
+}
+
+test "asking for early loads moves each load that the limit lets move, and nothing else" {
+  for seed in 0..500 {
+    jobs = jobs_with_few_requests(seed)
+    (graph, order, budget) = (graph_of(jobs), random_order(jobs, seed), 10_000)
+    for limit in limits_up_to(jobs, plan_in_order(graph, order).peak) {
+      kept = plan_in_order_within(graph, order, limit, early_loads: true)
+      expect_only_loads_moved(jobs, kept, plan_in_order_within(graph, order, limit), limit)
+      planned = plan_within(graph, limit, budget, early_loads: true)
+      expect_only_loads_moved(jobs, planned, plan_within(graph, limit, budget), limit)
+      improved = improve_within(graph, order, limit, budget, early_loads: true)
+      expect_only_loads_moved(jobs, improved, improve_within(graph, order, limit, budget), limit)
+    }
   }
 }
