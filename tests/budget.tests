@@ -1,9 +1,11 @@
+// What the search's budget pays for.
+
 import tasks
 import ../lowmem { Graph, Plan, improve, plan }
 import ./support/helpers { as_added }
-import ./support/sample_graphs { tree }
 import ./support/model { graph_of }
 import ./support/random_graphs { random_jobs }
+import ./support/sample_graphs { tree }
 
 type Call = plan | improve
 

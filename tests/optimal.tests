@@ -1,3 +1,5 @@
+// When a plan is called optimal, and that it then has the lowest peak.
+
 import ../lowmem { Graph, improve, plan, plan_in_order }
 import ./support/model { expect_replays, graph_of, least_peak }
 import ./support/random_graphs { random_jobs, random_order }

@@ -1,3 +1,5 @@
+// Which order is chosen when there's no limit, and which wins a tie.
+
 import ../lowmem { Graph, default_budget, improve, plan, plan_in_order }
 import ./support/helpers { as_added }
 import ./support/model { expect_replays, graph_of }

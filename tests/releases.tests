@@ -1,3 +1,5 @@
+// When the values of a given order are released, and what its peak is.
+
 import ../lowmem { Graph, plan_in_order }
 import ./support/model { expect_replays, graph_of }
 import ./support/random_graphs { random_jobs, random_order }
