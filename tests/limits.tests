@@ -4,7 +4,7 @@ import ../lowmem {
   Graph, LimitError, LimitedPlan, Plan, improve, improve_within, plan, plan_in_order,
   plan_in_order_within, plan_within,
 }
-import ./support/helpers { each_way, kept, totals }
+import ./support/helpers { each_way, kept, kept_early, totals }
 import ./support/model { graph_of }
 import ./support/random_graphs { jobs_with_few_requests, random_order }
 import ./support/sample_graphs { stamped_photo }
@@ -55,6 +55,18 @@ test "a value waits in storage while a hungry node runs" {
 
   expect planned.peak == 84 and planned.peak_step == 3 and planned.alive_at_peak == [0, 2]
   expect totals(planned) == (20, 20, 20)
+}
+
+test "an input that's listed twice is loaded and released once" {
+  var graph = Graph.new()
+  source = graph.add(10)
+  _ = graph.add(0, scratch_size: 15)
+  graph.request(graph.add(1, [source, source]))
+
+  planned = kept(graph, 15)
+  expect planned.steps == [:run(0), :spill(0), :run(1), :release(1), :load(0), :run(2), :release(0)]
+  expect totals(planned) == (10, 10, 10)
+  expect kept_early(graph, 15) == planned
 }
 
 test "an empty graph fits a limit of 0" {
@@ -128,4 +140,34 @@ test "a requested output can be spilled, and is loaded at the end" {
   expect not planned.is_optimal
   expect improve_within(graph, [1, 0], 20).steps == [:run(1), :spill(1), :run(0), :load(1)]
   expect plan_within(graph, 19) fails LimitError { least_limit: 20, needed_by: :requested_outputs }
+}
+
+test "a requested output can be evicted after its last reader, and is loaded again" {
+  var graph = Graph.new()
+  output = graph.add(10)
+  graph.request(output)
+  _ = graph.add(0, scratch_size: 15)
+  _ = graph.add(0, [output])
+  _ = graph.add(0, scratch_size: 15)
+  _ = graph.add(0)
+
+  planned = kept(graph, 15)
+  expect planned.steps == [
+    :run(0),
+    :spill(0),
+    :run(1),
+    :release(1),
+    :load(0),
+    :run(2),
+    :release(2),
+    :evict(0),
+    :run(3),
+    :release(3),
+    :run(4),
+    :release(4),
+    :load(0),
+  ]
+
+  expect totals(planned) == (10, 20, 10)
+  expect kept_early(graph, 15).steps == planned.steps[..10] + [:load(0), :run(4), :release(4)]
 }

@@ -1,9 +1,10 @@
 // Which order is chosen when there's no limit, and which wins a tie.
 
-import ../lowmem { Graph, default_budget, improve, plan, plan_in_order }
+import ../lowmem { Graph, NodeId, default_budget, improve, plan, plan_in_order }
 import ./support/helpers { as_added }
 import ./support/model { expect_replays, graph_of }
 import ./support/random_graphs { random_jobs, random_order }
+import ./support/sample_graphs { add_frames }
 
 test "pages are loaded and summarized one at a time" {
   var graph = Graph.new()
@@ -11,6 +12,26 @@ test "pages are loaded and summarized one at a time" {
   summaries = pages.map(page => graph.add(1, [page]))
   graph.request(graph.add(1, summaries))
   expect plan(graph).peak == 150
+}
+
+// This is the pipeline of 89 nodes that README.md warns of.
+test "a supplied order guards against a plan that's far above the lowest peak" {
+  var graph = Graph.new(), differences = List.filled(29, 0)
+  frames = add_frames(edit graph, 30)
+  for first in [0, 1] {
+    for i in first..29 by 2 { differences[i] = graph.add(1, frames[i..i + 2]) }
+  }
+
+  planned = plan(graph)
+  expect planned.peak == 387 and not planned.is_optimal
+
+  var frame_by_frame: List<NodeId> = [0, frames[0]]
+  for file in 1..30 {
+    frame_by_frame.extend([file, frames[file], differences[file - 1]])
+  }
+
+  improved = improve(graph, frame_by_frame)
+  expect improved.order == frame_by_frame and improved.peak == 212
 }
 
 test "a supplied order that can't be beaten is kept as it is" {

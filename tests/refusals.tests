@@ -10,6 +10,20 @@ import ./support/model { graph_of }
 import ./support/random_graphs { random_jobs, random_order }
 import ./support/sample_graphs { stamped_photo }
 
+test "a node that isn't in the graph can't be read or requested" {
+  var graph = Graph.new()
+  _ = graph.add(1)
+  expect graph.add(1, [7]) fails error and "{error}" == "the graph has no node 7"
+  expect graph.request(7) fails error and "{error}" == "the graph has no node 7"
+}
+
+test "a graph's sizes can't add up to more than an Int holds" {
+  var graph = Graph.new()
+  for _ in 0..127 { _ = graph.add(1 << 56) }
+  expect graph.add(1 << 56) fails error
+    and "{error}" == "the graph's sizes add up to more than 9223372036854775807"
+}
+
 test "an invalid order isn't kept" {
   var graph = Graph.new()
   first = graph.add(1)
@@ -28,6 +42,18 @@ test "an invalid order is refused before the limit is" {
   expect plan_in_order_within(stamped_photo(), [2, 0, 1, 3], 0) fails OrderError.too_early(
     EarlyNode { node: 2, input: 0 }
   )
+}
+
+test "an order that's to be improved within too low a limit is refused for its own mistake" {
+  var graph = Graph.new()
+  source = graph.add(5)
+  for _ in 0..2 { _ = graph.add(3, [source]) }
+
+  expect improve_within(graph, [0, 3, 1], 0) fails error
+    and "{error}" == "the order has node 3, which isn't in the graph"
+  expect improve_within(graph, [0, 1, 2, 1], 0) fails error
+    and "{error}" == "the order runs node 1 twice"
+  expect improve_within(graph, [0], 0) fails error and "{error}" == "the order leaves out node 1"
 }
 
 test "a limit below what one node needs is refused" {

@@ -12,6 +12,10 @@ import ./support/model { graph_of, ids }
 import ./support/random_graphs { jobs_with_few_requests, limits_up_to, random_loop, random_order }
 import ./support/sample_graphs { loop_beside_idle_values, training_run }
 
+fn runs_and_moves(planned: LimitedPlan) -> List<LimitedStep> {
+  planned.steps.filter(step => step is not :release(_))
+}
+
 test "only the values that have to go are spilled" {
   var graph = Graph.new()
   small = graph.add(1)
@@ -36,13 +40,45 @@ test "a value stays if putting out a larger one makes room enough" {
   expect totals(kept(graph, 11)) == (10, 10, 10)
 }
 
+test "a value of size 0 stays in memory, though it's needed latest" {
+  var graph = Graph.new()
+  (empty, large) = (graph.add(0), graph.add(10))
+  _ = graph.add(0, scratch_size: 10)
+  for value in [large, empty] { _ = graph.add(0, [value]) }
+  expect runs_and_moves(kept(graph, 10))
+    == [:run(0), :run(1), :spill(1), :run(2), :load(1), :run(3), :run(4)]
+}
+
+// Within a limit of 10, either value 0 or value 1 has to make way for node 2.
+fn two_equal_values() -> Graph {
+  var graph = Graph.new()
+  for _ in 0..2 { _ = graph.add(5) }
+  _ = graph.add(0, scratch_size: 5)
+  graph
+}
+
+test "of two values that tie, the lower id is put out, whichever was made first" {
+  var graph = two_equal_values()
+  _ = graph.add(0, [0, 1])
+  (first, second) = each((0, 1), (1, 0))
+  expect runs_and_moves(plan_in_order_within(graph, [first, second, 2, 3], 10))
+    == [:run(first), :run(second), :spill(0), :run(2), :load(0), :run(3)]
+}
+
+test "when the hand rules tie in traffic, the first one's plan is taken" {
+  var graph = two_equal_values()
+  for value in [0, 1] { _ = graph.add(0, [value]) }
+  expect runs_and_moves(kept(graph, 10))
+    == [:run(0), :run(1), :spill(1), :run(2), :run(3), :load(1), :run(4)]
+}
+
 test "a small idle value makes room for a whole loop" {
   unit = each(1, 1 << 46)
   graph = loop_beside_idle_values(turn_count: 200, unit: unit)
   planned = kept(graph, 1021 * unit)
   runs = as_added(graph).map(id => LimitedStep.run(id))
   expect totals(planned) == (11 * unit, 11 * unit, 11 * unit)
-  expect planned.steps.filter(step => step is not :release(_))
+  expect runs_and_moves(planned)
     == runs[..3] + [:spill(1)] + runs[3..403] + [:load(1)] + runs[403..]
 
   early = kept_early(graph, 1021 * unit)
