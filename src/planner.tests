@@ -1,5 +1,6 @@
-import ./tests/support/model { graph_of }
-import ./tests/support/random_graphs { random_jobs, random_order }
+import ../lowmem { improve, plan, plan_in_order }
+import ../tests/support/model { graph_of }
+import ../tests/support/random_graphs { random_jobs, random_order }
 
 // The lowest peak of the guide, and of the greedy orders that it guides.
 fn best_peak_from(graph: Graph, guide: [NodeId]) -> Int {

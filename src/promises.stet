@@ -1,0 +1,56 @@
+// What a plan promises, and how two plans compare, for the claims to use. None of this is ever run.
+
+import ./graphs { Graph, NodeId }
+import ./limited_plans { LimitedPlan, is_unmoved }
+import ./limited_replays { loads_come_last, stays_within }
+import ./loading { differs_only_in_loads }
+import ./memory { peak_of }
+import ./optimality { no_order_below }
+import ./plans { Plan }
+import ./replays { loses_nothing, replays_as_reported }
+
+// What every plan promises.
+pub spec fn is_right(graph: Graph, candidate: Plan) -> Bool {
+  replays_as_reported(graph, candidate)
+    and loses_nothing(graph, candidate.steps)
+    and if candidate.is_optimal { no_order_below(graph, candidate.peak) }
+}
+
+// The plan only departs from the order for a lower peak, so the order wins a tie.
+pub spec fn keeps_or_beats(graph: Graph, candidate: Plan, order: [NodeId]) -> Bool {
+  require every node in order { graph.is_node(node) }
+
+  candidate.order == order or candidate.peak < peak_of(graph, order)
+}
+
+// What every plan with a limit promises.
+pub spec fn is_right_within(graph: Graph, limit: Int, candidate: LimitedPlan) -> Bool {
+  limited_replays.replays_as_reported(graph, candidate)
+    and candidate.peak <= limit
+    and stays_within(graph, candidate.steps, limit)
+    and limited_replays.loses_nothing(graph, candidate.steps)
+    and loads_come_last(candidate.steps)
+    and if candidate.is_optimal { no_order_below(graph, candidate.peak) }
+}
+
+pub spec fn only_moves_if_needed(candidate: LimitedPlan, unlimited: Plan, limit: Int) -> Bool {
+  if unlimited.peak <= limit { is_unmoved(candidate, unlimited) } else { not candidate.is_optimal }
+}
+
+pub spec fn moves_no_more(candidate: LimitedPlan, other: LimitedPlan) -> Bool {
+  candidate.total_written + candidate.total_read <= other.total_written + other.total_read
+}
+
+// The plan is the other one, though its loads may have moved if that was asked for.
+pub spec fn keeps(candidate: LimitedPlan, other: LimitedPlan, early_loads: Bool) -> Bool {
+  if early_loads { differs_only_in_loads(candidate, other) } else { candidate == other }
+}
+
+// The plan only departs from the other for less traffic, so the other wins a tie.
+pub spec fn keeps_or_moves_less(
+  candidate: LimitedPlan,
+  other: LimitedPlan,
+  early_loads: Bool,
+) -> Bool {
+  keeps(candidate, other, early_loads) or not moves_no_more(other, candidate)
+}
