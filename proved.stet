@@ -3,7 +3,7 @@
 // never means more traffic than giving it none.
 
 import ./lowmem { Graph, NodeId, improve_within, plan_in_order_within, plan_within }
-import ./src/loading { differs_only_in_loads }
+import ./src/promises { differs_only_in_loads }
 
 pub proof fn only_loads_move_when_planning(graph: Graph, limit: Int, budget: Size) {
   claim if plan_within(graph, limit, budget) returns late {

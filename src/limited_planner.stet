@@ -2,20 +2,17 @@
 
 import ./graphs { Graph, NodeId }
 import ./limited_plans { LimitedPlan, is_unmoved, unmoved }
-import ./limited_replays { loads_come_last, stays_within }
+import ./limited_replays
 import ./limits { is_enough }
 import ./loading { load_early }
 import ./orders { is_valid_order, order_as_added }
 import ./plans { Plan }
-import ./promises { is_right, keeps, keeps_or_moves_less, moves_no_more }
-import ./spilling { fit, is_fitted, lighter }
+import ./promises { is_right, is_right_within, keeps, keeps_or_moves_less, moves_no_more }
+import ./spilling { fit, lighter }
 
 pub fn as_it_is(graph: Graph, take unlimited: Plan) -> LimitedPlan {
   proved require is_right(graph, unlimited)
-  claim is_unmoved(result, old unlimited) and limited_replays.replays_as_reported(graph, result)
-  claim stays_within(graph, result.steps, result.peak)
-    and limited_replays.loses_nothing(graph, result.steps)
-    and loads_come_last(result.steps)
+  claim is_right_within(graph, result.peak, result) and is_unmoved(result, old unlimited)
 
   spec original = unlimited
   limited = unmoved(unlimited)
@@ -36,7 +33,7 @@ pub fn fit_lightest(
 ) -> LimitedPlan {
   proved require is_valid_order(graph, preferred) and is_valid_order(graph, lowest)
   proved require is_valid_order(graph, quick) and is_enough(graph, limit)
-  claim is_fitted(graph, result.order, limit, result)
+  claim is_right_within(graph, limit, result) and not result.is_optimal
   claim keeps_or_moves_less(result, fit(graph, preferred, limit), early_loads: false)
   claim moves_no_more(result, fit(graph, order_as_added(graph), limit))
   claim result.order == preferred
@@ -61,8 +58,8 @@ pub fn time_loads(
   limit: Int,
   early_loads: Bool,
 ) -> LimitedPlan {
-  proved require is_fitted(graph, fitted.order, limit, fitted)
-  claim is_fitted(graph, result.order, limit, result) and keeps(result, old fitted, early_loads)
+  proved require is_right_within(graph, limit, fitted) and not fitted.is_optimal
+  claim is_right_within(graph, limit, result) and keeps(result, old fitted, early_loads)
 
   if early_loads { load_early(graph, fitted, limit) } else { fitted }
 }

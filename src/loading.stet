@@ -7,28 +7,12 @@ import ./ledgers { Ledger }
 import ./limited_plans { LimitedPlan, LimitedStep }
 import ./limited_replays { loads_come_last, node_of, replay, stays_within }
 import ./memory { size_of }
-import ./spilling { is_fitted }
-
-// The plans agree on all but where their loads are, and what that does to the peak.
-pub spec fn differs_only_in_loads(a: LimitedPlan, b: LimitedPlan) -> Bool {
-  a.order == b.order
-    and without_loads(a.steps) == without_loads(b.steps)
-    and a.total_written == b.total_written
-    and a.total_read == b.total_read
-    and a.peak_storage == b.peak_storage
-    and a.is_optimal == b.is_optimal
-}
-
-spec fn without_loads(steps: [LimitedStep]) -> [LimitedStep] {
-  opaque
-
-  steps.filter(step => step is not :load(_))
-}
+import ./promises { differs_only_in_loads, is_right_within, without_loads }
 
 // Writes the steps down again, with each load ahead of the run before it, if that run has room.
 pub fn load_early(graph: Graph, plan: LimitedPlan, limit: Int) -> LimitedPlan {
-  proved require is_fitted(graph, plan.order, limit, plan)
-  claim is_fitted(graph, plan.order, limit, result) and differs_only_in_loads(result, plan)
+  proved require is_right_within(graph, limit, plan) and not plan.is_optimal
+  claim is_right_within(graph, limit, result) and differs_only_in_loads(result, plan)
   claim never panics
   claim terminates
 

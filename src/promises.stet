@@ -1,9 +1,8 @@
 // What a plan promises, and how two plans compare, for the claims to use. None of this is ever run.
 
 import ./graphs { Graph, NodeId }
-import ./limited_plans { LimitedPlan, is_unmoved }
+import ./limited_plans { LimitedPlan, LimitedStep, is_unmoved }
 import ./limited_replays { loads_come_last, stays_within }
-import ./loading { differs_only_in_loads }
 import ./memory { peak_of }
 import ./optimality { no_order_below }
 import ./plans { Plan }
@@ -53,4 +52,20 @@ pub spec fn keeps_or_moves_less(
   early_loads: Bool,
 ) -> Bool {
   keeps(candidate, other, early_loads) or not moves_no_more(other, candidate)
+}
+
+// The plans agree on all but where their loads are, and what that does to the peak.
+pub spec fn differs_only_in_loads(a: LimitedPlan, b: LimitedPlan) -> Bool {
+  a.order == b.order
+    and without_loads(a.steps) == without_loads(b.steps)
+    and a.total_written == b.total_written
+    and a.total_read == b.total_read
+    and a.peak_storage == b.peak_storage
+    and a.is_optimal == b.is_optimal
+}
+
+pub spec fn without_loads(steps: [LimitedStep]) -> [LimitedStep] {
+  opaque
+
+  steps.filter(step => step is not :load(_))
 }

@@ -4,14 +4,12 @@ import ./bounds { need_of_node }
 import ./graphs { Graph, NodeId, are_ascending }
 import ./ledgers { Ledger }
 import ./limited_plans { LimitedPlan }
-import ./limited_replays {
-  holds_what_is_needed, is_finished, loads_come_last, loses_nothing, replays_as_reported,
-  stays_within,
-}
+import ./limited_replays { holds_what_is_needed, is_finished }
 import ./limits { is_enough }
 import ./memory
 import ./orders { is_valid_order }
 import ./plans { flagged }
+import ./promises { is_right_within }
 import ./value_queues { Rank, ValueQueue }
 import ./value_sets { ValueSet }
 
@@ -21,20 +19,10 @@ type Rule = needed_latest | smallest | least_size_per_wait | largest_among(Set<T
 // A value's stay in storage, named by the position in the order of the use that it's loaded for.
 data Trip { value: NodeId, next_use: Size }
 
-pub spec fn is_fitted(graph: Graph, order: [NodeId], limit: Int, plan: LimitedPlan) -> Bool {
-  replays_as_reported(graph, plan)
-    and plan.order == order
-    and plan.peak <= limit
-    and stays_within(graph, plan.steps, limit)
-    and loses_nothing(graph, plan.steps)
-    and loads_come_last(plan.steps)
-    and not plan.is_optimal
-}
-
 // A tie in traffic goes to the earlier rule.
 pub fn fit(graph: Graph, order: [NodeId], limit: Int) -> LimitedPlan {
   proved require is_valid_order(graph, order) and is_enough(graph, limit)
-  claim is_fitted(graph, order, limit, result)
+  claim is_right_within(graph, limit, result) and result.order == order and not result.is_optimal
   claim never panics
   claim terminates
 
@@ -57,7 +45,7 @@ fn follow_without_waste(
 ) -> LimitedPlan {
   proved require is_valid_order(graph, order) and is_enough(graph, limit)
   proved require uses.positions.size == graph.nodes.size
-  claim is_fitted(graph, order, limit, result)
+  claim is_right_within(graph, limit, result) and result.order == order and not result.is_optimal
 
   trips = trips_in(follow(graph, order, limit, uses, rule))
   follow(graph, order, limit, uses, :largest_among(trips))
@@ -81,7 +69,7 @@ pub fn lighter(take first: LimitedPlan, take second: LimitedPlan) -> LimitedPlan
 fn follow(graph: Graph, order: [NodeId], limit: Int, uses: Uses, rule: Rule) -> LimitedPlan {
   proved require is_valid_order(graph, order) and is_enough(graph, limit)
   proved require uses.positions.size == graph.nodes.size
-  claim is_fitted(graph, order, limit, result)
+  claim is_right_within(graph, limit, result) and result.order == order and not result.is_optimal
 
   // Between two runs, the idle values are all those in memory.
   var ledger = Ledger.new(graph), idle = ValueQueue.new(graph)
