@@ -8,7 +8,7 @@ must not panic
 import ./src/budgets { Budget }
 import ./src/depth_first { on_demand_order }
 import ./src/graphs
-import ./src/limited_planner { as_it_is, fit_lightest, time_loads }
+import ./src/limited_planner { with_nothing_moved, fit_lightest, load_early_if_asked }
 import ./src/limited_plans
 import ./src/limited_replays { cannot_be_met }
 import ./src/limits { check_limit, is_enough, names_least_limit }
@@ -17,8 +17,8 @@ import ./src/orders { check_order, is_first_mistake, is_valid_order, order_as_ad
 import ./src/planner { quick_plan, search_below, searches_once_with }
 import ./src/plans
 import ./src/promises {
-  is_right, is_right_within, keeps, keeps_or_beats, keeps_or_moves_less, moves_no_more,
-  only_moves_if_needed,
+  is_right, is_right_within, is_same_but_for_early_loads, keeps_order_or_beats_it,
+  is_same_or_moves_less, moves_no_more, only_moves_if_needed,
 }
 import ./src/searches { Search }
 import ./src/spilling { fit }
@@ -48,7 +48,7 @@ pub const default_budget = 10_000_000
 // give `improve` an order of your own.
 pub fn plan(graph: Graph, budget: Size = default_budget) -> Plan uses nothing {
   claim is_right(graph, result)
-  claim keeps_or_beats(graph, result, order_as_added(graph))
+  claim keeps_order_or_beats_it(graph, result, order_as_added(graph))
   claim result.peak <= peak_of(graph, on_demand_order(graph))
   claim if result.is_optimal { budget > 0 and Search.find_order returned :impossible }
   claim result.is_optimal or Search.find_order returned :out_of_budget
@@ -64,11 +64,11 @@ pub fn improve(graph: Graph, order: [NodeId], budget: Size = default_budget) -> 
   claim succeeds == is_valid_order(graph, order)
   claim if fails error { is_first_mistake(graph, order, error) }
   claim if succeeds { is_right(graph, result) }
-  claim if succeeds { keeps_or_beats(graph, result, order) }
+  claim if succeeds { keeps_order_or_beats_it(graph, result, order) }
   claim if succeeds { result.peak <= peak_of(graph, order_as_added(graph)) }
   claim if succeeds { result.peak <= peak_of(graph, on_demand_order(graph)) }
   claim if succeeds and result.order != order {
-    keeps_or_beats(graph, result, order_as_added(graph))
+    keeps_order_or_beats_it(graph, result, order_as_added(graph))
   }
 
   claim if succeeds and result.is_optimal { budget > 0 and Search.find_order returned :impossible }
@@ -117,7 +117,7 @@ pub fn plan_within(
 
   // None of these orders fits as it is, so `fit` gives the plan that keeping it would.
   claim if succeeds and plan(graph, budget).peak > limit {
-    keeps_or_moves_less(result, fit(graph, order_as_added(graph), limit), early_loads)
+    is_same_or_moves_less(result, fit(graph, order_as_added(graph), limit), early_loads)
       and moves_no_more(result, fit(graph, plan(graph, budget).order, limit))
   }
 
@@ -130,9 +130,9 @@ pub fn plan_within(
   order = order_as_added(graph)
   quick = quick_plan(graph, order)
   unlimited = search_below(graph, quick, budget)
-  if unlimited.peak <= limit { return as_it_is(graph, unlimited) }
+  if unlimited.peak <= limit { return with_nothing_moved(graph, unlimited) }
   fitted = fit_lightest(graph, order, unlimited.order, quick.order, limit)
-  time_loads(graph, fitted, limit, early_loads)
+  load_early_if_asked(graph, fitted, limit, early_loads)
 }
 
 // Like `improve`, within a limit. If values have to be moved, it keeps your order unless it finds
@@ -158,8 +158,8 @@ pub fn improve_within(
 
   claim if succeeds and improve(graph, order, budget).peak > limit {
     as_added = fit(graph, order_as_added(graph), limit)
-    keeps_or_moves_less(result, fit(graph, order, limit), early_loads)
-      and (result.order == order or keeps_or_moves_less(result, as_added, early_loads))
+    is_same_or_moves_less(result, fit(graph, order, limit), early_loads)
+      and (result.order == order or is_same_or_moves_less(result, as_added, early_loads))
       and moves_no_more(result, as_added)
       and moves_no_more(result, fit(graph, improve(graph, order, budget).order, limit))
   }
@@ -173,9 +173,9 @@ pub fn improve_within(
   check_limit(graph, limit)
   quick = quick_plan(graph, order)
   unlimited = search_below(graph, quick, budget)
-  if unlimited.peak <= limit { return as_it_is(graph, unlimited) }
+  if unlimited.peak <= limit { return with_nothing_moved(graph, unlimited) }
   fitted = fit_lightest(graph, order, unlimited.order, quick.order, limit)
-  time_loads(graph, fitted, limit, early_loads)
+  load_early_if_asked(graph, fitted, limit, early_loads)
 }
 
 // Like `plan_in_order`, within a limit.
@@ -200,7 +200,7 @@ pub fn plan_in_order_within(
   }
 
   claim if succeeds and peak_of(graph, order) > limit {
-    keeps(result, fit(graph, order, limit), early_loads)
+    is_same_but_for_early_loads(result, fit(graph, order, limit), early_loads)
   }
 
   claim never uses search_below
@@ -209,6 +209,6 @@ pub fn plan_in_order_within(
   unlimited = plan_in_order(graph, order)
   proof limited_replays.too_little_cannot_be_met(graph, limit)
   check_limit(graph, limit)
-  if unlimited.peak <= limit { return as_it_is(graph, unlimited) }
-  time_loads(graph, fit(graph, order, limit), limit, early_loads)
+  if unlimited.peak <= limit { return with_nothing_moved(graph, unlimited) }
+  load_early_if_asked(graph, fit(graph, order, limit), limit, early_loads)
 }

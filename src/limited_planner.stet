@@ -7,10 +7,12 @@ import ./limits { is_enough }
 import ./loading { load_early }
 import ./orders { is_valid_order, order_as_added }
 import ./plans { Plan }
-import ./promises { is_right, is_right_within, keeps, keeps_or_moves_less, moves_no_more }
+import ./promises {
+  is_right, is_right_within, is_same_but_for_early_loads, is_same_or_moves_less, moves_no_more,
+}
 import ./spilling { fit, lighter }
 
-pub fn as_it_is(graph: Graph, take unlimited: Plan) -> LimitedPlan {
+pub fn with_nothing_moved(graph: Graph, take unlimited: Plan) -> LimitedPlan {
   proved require is_right(graph, unlimited)
   claim is_right_within(graph, result.peak, result) and is_unmoved(result, old unlimited)
 
@@ -34,10 +36,10 @@ pub fn fit_lightest(
   proved require is_valid_order(graph, preferred) and is_valid_order(graph, lowest)
   proved require is_valid_order(graph, quick) and is_enough(graph, limit)
   claim is_right_within(graph, limit, result) and not result.is_optimal
-  claim keeps_or_moves_less(result, fit(graph, preferred, limit), early_loads: false)
+  claim is_same_or_moves_less(result, fit(graph, preferred, limit), early_loads: false)
   claim moves_no_more(result, fit(graph, order_as_added(graph), limit))
   claim result.order == preferred
-    or keeps_or_moves_less(result, fit(graph, order_as_added(graph), limit), early_loads: false)
+    or is_same_or_moves_less(result, fit(graph, order_as_added(graph), limit), early_loads: false)
   claim moves_no_more(result, fit(graph, lowest, limit))
   claim moves_no_more(result, fit(graph, quick, limit))
 
@@ -52,14 +54,15 @@ pub fn fit_lightest(
   best
 }
 
-pub fn time_loads(
+pub fn load_early_if_asked(
   graph: Graph,
   take fitted: LimitedPlan,
   limit: Int,
   early_loads: Bool,
 ) -> LimitedPlan {
   proved require is_right_within(graph, limit, fitted) and not fitted.is_optimal
-  claim is_right_within(graph, limit, result) and keeps(result, old fitted, early_loads)
+  claim is_right_within(graph, limit, result)
+    and is_same_but_for_early_loads(result, old fitted, early_loads)
 
   if early_loads { load_early(graph, fitted, limit) } else { fitted }
 }

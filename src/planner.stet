@@ -7,17 +7,17 @@ import ./greedy { Preference, greedy_order }
 import ./memory { peak_of }
 import ./orders { is_valid_order, order_as_added }
 import ./plans { Plan }
-import ./promises { is_right, keeps_or_beats }
+import ./promises { is_right, keeps_order_or_beats_it }
 import ./searches { Search }
 
 // The best of the orders that take no search.
 pub fn quick_plan(graph: Graph, preferred: [NodeId]) -> Plan {
   proved require is_valid_order(graph, preferred)
   claim is_right(graph, result) and not result.is_optimal
-  claim keeps_or_beats(graph, result, preferred)
+  claim keeps_order_or_beats_it(graph, result, preferred)
   claim result.peak <= peak_of(graph, order_as_added(graph))
   claim result.peak <= peak_of(graph, on_demand_order(graph))
-  claim result.order == preferred or keeps_or_beats(graph, result, order_as_added(graph))
+  claim result.order == preferred or keeps_order_or_beats_it(graph, result, order_as_added(graph))
 
   var best = schedule_proposal(graph, preferred)
 

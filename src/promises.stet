@@ -16,7 +16,7 @@ pub spec fn is_right(graph: Graph, candidate: Plan) -> Bool {
 }
 
 // The plan only departs from the order for a lower peak, so the order wins a tie.
-pub spec fn keeps_or_beats(graph: Graph, candidate: Plan, order: [NodeId]) -> Bool {
+pub spec fn keeps_order_or_beats_it(graph: Graph, candidate: Plan, order: [NodeId]) -> Bool {
   require every node in order { graph.is_node(node) }
 
   candidate.order == order or candidate.peak < peak_of(graph, order)
@@ -41,17 +41,21 @@ pub spec fn moves_no_more(candidate: LimitedPlan, other: LimitedPlan) -> Bool {
 }
 
 // The plan is the other one, though its loads may have moved if that was asked for.
-pub spec fn keeps(candidate: LimitedPlan, other: LimitedPlan, early_loads: Bool) -> Bool {
-  if early_loads { differs_only_in_loads(candidate, other) } else { candidate == other }
-}
-
-// The plan only departs from the other for less traffic, so the other wins a tie.
-pub spec fn keeps_or_moves_less(
+pub spec fn is_same_but_for_early_loads(
   candidate: LimitedPlan,
   other: LimitedPlan,
   early_loads: Bool,
 ) -> Bool {
-  keeps(candidate, other, early_loads) or not moves_no_more(other, candidate)
+  if early_loads { differs_only_in_loads(candidate, other) } else { candidate == other }
+}
+
+// The plan only departs from the other for less traffic, so the other wins a tie.
+pub spec fn is_same_or_moves_less(
+  candidate: LimitedPlan,
+  other: LimitedPlan,
+  early_loads: Bool,
+) -> Bool {
+  is_same_but_for_early_loads(candidate, other, early_loads) or not moves_no_more(other, candidate)
 }
 
 // The plans agree on all but where their loads are, and what that does to the peak.
