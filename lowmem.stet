@@ -8,7 +8,7 @@ must not panic
 import ./src/budgets { Budget }
 import ./src/depth_first { on_demand_order }
 import ./src/graphs
-import ./src/limited_planner { with_nothing_moved, fit_lightest, load_early_if_asked }
+import ./src/limited_planner { choose_within, load_early_if_asked, with_nothing_moved }
 import ./src/limited_plans
 import ./src/limited_replays { cannot_be_met }
 import ./src/limits { check_limit, is_enough, names_least_limit }
@@ -127,12 +127,7 @@ pub fn plan_within(
 
   proof limited_replays.too_little_cannot_be_met(graph, limit)
   check_limit(graph, limit)
-  order = order_as_added(graph)
-  quick = quick_plan(graph, order)
-  unlimited = search_below(graph, quick, budget)
-  if unlimited.peak <= limit { return with_nothing_moved(graph, unlimited) }
-  fitted = fit_lightest(graph, order, unlimited.order, quick.order, limit)
-  load_early_if_asked(graph, fitted, limit, early_loads)
+  choose_within(graph, order_as_added(graph), limit, budget, early_loads)
 }
 
 // Like `improve`, within a limit. If values have to be moved, it keeps your order unless it finds
@@ -171,11 +166,7 @@ pub fn improve_within(
   check_order(graph, order)
   proof limited_replays.too_little_cannot_be_met(graph, limit)
   check_limit(graph, limit)
-  quick = quick_plan(graph, order)
-  unlimited = search_below(graph, quick, budget)
-  if unlimited.peak <= limit { return with_nothing_moved(graph, unlimited) }
-  fitted = fit_lightest(graph, order, unlimited.order, quick.order, limit)
-  load_early_if_asked(graph, fitted, limit, early_loads)
+  choose_within(graph, order, limit, budget, early_loads)
 }
 
 // Like `plan_in_order`, within a limit.

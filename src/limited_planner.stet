@@ -6,11 +6,69 @@ import ./limited_replays
 import ./limits { is_enough }
 import ./loading { load_early }
 import ./orders { is_valid_order, order_as_added }
+import ./planner { quick_plan, search_below }
 import ./plans { Plan }
 import ./promises {
   is_right, is_right_within, is_same_but_for_early_loads, is_same_or_moves_less, moves_no_more,
 }
 import ./spilling { fit, lighter }
+
+// The plan without a limit if that fits, and otherwise the lightest of a few orders.
+pub fn choose_within(
+  graph: Graph,
+  preferred: [NodeId],
+  limit: Int,
+  budget: Size,
+  early_loads: Bool,
+) -> LimitedPlan {
+  proved require is_valid_order(graph, preferred) and is_enough(graph, limit)
+
+  quick = quick_plan(graph, preferred)
+  searched = search_below(graph, quick, budget)
+  if searched.peak <= limit { return with_nothing_moved(graph, searched) }
+
+  // A lower peak can mean more traffic, so the order that the search started from is tried too.
+  candidates: List<List<NodeId>> = [preferred, order_as_added(graph), searched.order, quick.order]
+  load_early_if_asked(graph, fit_lightest(graph, candidates, limit), limit, early_loads)
+}
+
+// Fits each different order, and takes the plan with the least traffic.
+fn fit_lightest(graph: Graph, candidates: [List<NodeId>], limit: Int) -> LimitedPlan {
+  proved require not candidates.is_empty() and is_enough(graph, limit)
+  proved require every order in candidates { is_valid_order(graph, order) }
+  claim is_right_within(graph, limit, result) and not result.is_optimal
+  claim is_lightest(graph, candidates, limit, result)
+
+  var best = fit(graph, candidates[0], limit)
+  for at in 1..candidates.size {
+    invariant is_right_within(graph, limit, best) and not best.is_optimal
+    invariant is_lightest(graph, candidates[..at], limit, best)
+
+    order = candidates[at]
+    if not candidates[..at].has(order) { best = lighter(best, fit(graph, order, limit)) }
+  }
+
+  best
+}
+
+// The plan is what `fit` gives for one of the orders. None gives less traffic, and each earlier one
+// gives more.
+spec fn is_lightest(
+  graph: Graph,
+  candidates: [List<NodeId>],
+  limit: Int,
+  plan: LimitedPlan,
+) -> Bool {
+  require is_enough(graph, limit) and every order in candidates { is_valid_order(graph, order) }
+
+  candidates.has(plan.order) and every at, order in candidates {
+    fit(graph, order, limit) returns _
+      and moves_no_more(plan, fit(graph, order, limit))
+      and (if order == plan.order { plan == fit(graph, order, limit) })
+      and (candidates[..at + 1].has(plan.order)
+        or not moves_no_more(fit(graph, order, limit), plan))
+  }
+}
 
 pub fn with_nothing_moved(graph: Graph, take unlimited: Plan) -> LimitedPlan {
   proved require is_right(graph, unlimited)
@@ -21,37 +79,6 @@ pub fn with_nothing_moved(graph: Graph, take unlimited: Plan) -> LimitedPlan {
   proof limited_replays.unmoved_plan_replays(graph, original, limited)
   proof limited_replays.sound_plan_does_no_harm(graph, limited)
   limited
-}
-
-// Tries the preferred order, the order as added, the one with the lowest peak, and the one that the
-// search started from, since a lower peak can mean more traffic. A tie goes to the earlier of
-// those.
-pub fn fit_lightest(
-  graph: Graph,
-  preferred: [NodeId],
-  lowest: [NodeId],
-  quick: [NodeId],
-  limit: Int,
-) -> LimitedPlan {
-  proved require is_valid_order(graph, preferred) and is_valid_order(graph, lowest)
-  proved require is_valid_order(graph, quick) and is_enough(graph, limit)
-  claim is_right_within(graph, limit, result) and not result.is_optimal
-  claim is_same_or_moves_less(result, fit(graph, preferred, limit), early_loads: false)
-  claim moves_no_more(result, fit(graph, order_as_added(graph), limit))
-  claim result.order == preferred
-    or is_same_or_moves_less(result, fit(graph, order_as_added(graph), limit), early_loads: false)
-  claim moves_no_more(result, fit(graph, lowest, limit))
-  claim moves_no_more(result, fit(graph, quick, limit))
-
-  as_added = order_as_added(graph)
-  var best = fit(graph, preferred, limit)
-  if as_added != preferred { best = lighter(best, fit(graph, as_added, limit)) }
-  if lowest != preferred and lowest != as_added { best = lighter(best, fit(graph, lowest, limit)) }
-  if quick != preferred and quick != as_added and quick != lowest {
-    best = lighter(best, fit(graph, quick, limit))
-  }
-
-  best
 }
 
 pub fn load_early_if_asked(
