@@ -10,7 +10,8 @@ import ./plans { Plan }
 import ./promises { is_right, keeps_order_or_beats_it }
 import ./searches { Search }
 
-// The best of the orders that take no search.
+// The best of the orders that take no search. A tie goes to the one that's tried first, so the
+// caller's orders come ahead of the package's own.
 pub fn quick_plan(graph: Graph, preferred: [NodeId]) -> Plan {
   proved require is_valid_order(graph, preferred)
   claim is_right(graph, result) and not result.is_optimal
@@ -19,27 +20,33 @@ pub fn quick_plan(graph: Graph, preferred: [NodeId]) -> Plan {
   claim result.peak <= peak_of(graph, on_demand_order(graph))
   claim result.order == preferred or keeps_order_or_beats_it(graph, result, order_as_added(graph))
 
+  as_added = order_as_added(graph)
   var best = schedule_proposal(graph, preferred)
+  keep_if_better(edit best, graph, as_added)
 
-  // People tend to write related work together, so their orders make good guides too.
-  var guides: List<List<NodeId>> = [best.order]
-  guides.push_unique(order_as_added(graph))
-  guides.push_unique(depth_first_order(graph))
+  // People tend to write related work together, so their orders make good guides.
+  try_greedy_orders(edit best, graph, guide: preferred)
+  if as_added != preferred { try_greedy_orders(edit best, graph, guide: as_added) }
 
-  // The first order to reach a peak keeps it, so this one goes ahead of the package's own.
-  keep_if_better(edit best, graph, order_as_added(graph))
-  spec start = best
-  for guide in guides {
-    invariant is_right(graph, best) and improves_on(best, start) and not best.is_optimal
-
-    keep_if_better(edit best, graph, guide)
-    for preference in Preference.all {
-      keep_if_better(edit best, graph, greedy_order(graph, preference, guide))
-    }
+  depth_first = depth_first_order(graph)
+  if depth_first != preferred and depth_first != as_added {
+    keep_if_better(edit best, graph, depth_first)
+    try_greedy_orders(edit best, graph, guide: depth_first)
   }
 
+  // Working on demand is only a bar that every plan has to meet. So it comes last, where it can't
+  // displace a plan that's as good, and no time is spent on greedy orders for it.
   keep_if_better(edit best, graph, on_demand_order(graph))
   best
+}
+
+fn try_greedy_orders(edit best: Plan, graph: Graph, guide: [NodeId]) {
+  proved require is_right(graph, best) and not best.is_optimal and is_valid_order(graph, guide)
+  claim is_right(graph, best) and improves_on(best, old best) and not best.is_optimal
+
+  for preference in Preference.all {
+    keep_if_better(edit best, graph, greedy_order(graph, preference, guide))
+  }
 }
 
 // Keeps asking for an order that beats the best one, until there's none or the budget runs out.
