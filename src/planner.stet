@@ -60,8 +60,8 @@ pub fn search_below(graph: Graph, take best: Plan, budget: Size) -> Plan {
 
   var search = Search.new(graph, budget)
   loop {
-    // The best peak only falls, so the search is never asked to raise its limit.
-    invariant search.graph == graph and best.peak - 1 <= search.limit
+    // The best peak only falls, so the search is never asked to raise its target.
+    invariant search.graph == graph and best.peak - 1 <= search.target
 
     // Wherever the budget runs out, there's a plan to return.
     invariant is_right(graph, best) and improves_on(best, old best) and not best.is_optimal

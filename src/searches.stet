@@ -17,15 +17,15 @@ pub type Outcome = found(List<NodeId>) | impossible | out_of_budget
 pub type Search {
   pub readonly graph: read Graph,
   lower_bound: Int,
-  // The most memory that an order may use. It never rises, so a dead end stays one.
-  pub readonly limit: Int,
-  // The sets of finished nodes from which the rest can't be run within the limit.
+  // The peak that the search is aiming for. It never rises, so a dead end stays one.
+  pub readonly target: Int,
+  // The sets of finished nodes from which the rest can't be run within the target.
   dead_ends: Set<NodeSet>,
   // The work that's left, in units of about one node, edge or word that's looked at.
   pub readonly budget: Budget,
 }
   claim @lower_bound >= 0 and no_order_below(@graph, @lower_bound)
-  claim are_dead_ends(@graph, @dead_ends, @limit)
+  claim are_dead_ends(@graph, @dead_ends, @target)
 
 // A point on the search's path. Of the nodes that are ready there, the last untried one is next.
 data Fork { ready: List<NodeId>, untried: List<NodeId> }
@@ -34,28 +34,28 @@ data Fork { ready: List<NodeId>, untried: List<NodeId> }
 data Turn { fork: Fork, node: NodeId }
 
 pub fn Search.new(graph: Graph, budget: Size) -> Search {
-  claim result.graph == graph and result.budget.left == budget and result.limit == Int.max_value()
+  claim result.graph == graph and result.budget.left == budget and result.target == Int.max_value()
 
   Search {
     graph,
     lower_bound: lower_bound(graph),
-    limit: Int.max_value(),
+    target: Int.max_value(),
     dead_ends: Set(),
     budget: Budget.new(budget),
   }
 }
 
-// Looks for an order whose peak is at most `limit`. It tries the nodes in the guide's order, so
+// Looks for an order whose peak is at most `target`. It tries the nodes in the guide's order, so
 // that it only departs from a good order where it has to.
-pub fn Search.find_order(edit self, limit: Int, guide: [NodeId]) -> Outcome {
-  require limit <= @limit
+pub fn Search.find_order(edit self, target: Int, guide: [NodeId]) -> Outcome {
+  require target <= @target
   proved require is_valid_order(@graph, guide)
-  claim @graph == old @graph and @limit == limit
+  claim @graph == old @graph and @target == target
   claim if result is :found(order) {
-    is_valid_order(@graph, order) and memory.peak_of(@graph, order) <= limit
+    is_valid_order(@graph, order) and memory.peak_of(@graph, order) <= target
   }
 
-  claim if result is :impossible { no_order_below(@graph, limit + 1) }
+  claim if result is :impossible { no_order_below(@graph, target + 1) }
   claim result is :out_of_budget or @budget.left < old @budget.left
   claim @budget.left <= old @budget.left
   claim if result is :out_of_budget { Budget.spend returned false }
@@ -81,24 +81,24 @@ pub fn Search.find_order(edit self, limit: Int, guide: [NodeId]) -> Outcome {
   claim (@dead_ends.size - old @dead_ends.size - 1) * words <= old @budget.left - @budget.left
   claim terminates
 
-  proof dead_ends_stay_dead(@graph, @dead_ends, @limit, limit)
-  @limit = limit
+  proof dead_ends_stay_dead(@graph, @dead_ends, @target, target)
+  @target = target
   if not @budget.spend(1 + @graph.nodes.size) { return :out_of_budget }
-  if limit < @lower_bound { return :impossible }
+  if target < @lower_bound { return :impossible }
 
   positions = positions_in(@graph, guide)
   var evaluation = Evaluation.new(@graph), path = List<Turn>()
-  var fork = Fork.new(evaluation, sources_of(@graph), limit, positions)
+  var fork = Fork.new(evaluation, sources_of(@graph), target, positions)
   while path.size < @graph.nodes.size {
     invariant @graph == old @graph
       and evaluation.graph == @graph
-      and @limit == limit
+      and @target == target
       and @lower_bound == old @lower_bound
-    invariant are_dead_ends(@graph, @dead_ends, limit)
-    invariant leads_to(@graph, path, evaluation.state(), limit)
+    invariant are_dead_ends(@graph, @dead_ends, target)
+    invariant leads_to(@graph, path, evaluation.state(), target)
     invariant lists_ready(@graph, evaluation.state(), fork.ready)
-    invariant all_fit(@graph, evaluation.state(), fork.untried, limit)
-    invariant misses_nothing(@graph, evaluation.state(), fork.untried, limit)
+    invariant all_fit(@graph, evaluation.state(), fork.untried, target)
+    invariant misses_nothing(@graph, evaluation.state(), fork.untried, target)
     invariant evaluation.done.word_count() == words
     invariant Evaluation.run.calls.size + Fork.new.calls.size <= old @budget.left - @budget.left
     invariant Evaluation.run.calls.size + Fork.new.calls.size <= Budget.spend.calls.size
@@ -117,8 +117,8 @@ pub fn Search.find_order(edit self, limit: Int, guide: [NodeId]) -> Outcome {
     spec done = evaluation.state()
     prove path.sum(turn => turn.fork.length()) >= 0 and path.size * words >= 0
     node = fork.untried.pop() else {
-      prove not can_finish(@graph, done, limit)
-      proof if path.is_empty() { optimality.dead_start_rules_out_orders(@graph, limit) }
+      prove not can_finish(@graph, done, target)
+      proof if path.is_empty() { optimality.dead_start_rules_out_orders(@graph, target) }
       @dead_ends.add(evaluation.done)
       turn = path.pop() else return :impossible
       evaluation.undo(turn.node)
@@ -139,38 +139,38 @@ pub fn Search.find_order(edit self, limit: Int, guide: [NodeId]) -> Outcome {
     ready = ready_after(evaluation, fork.ready, node)
     if not @budget.spend(work_for(@graph, ready)) { return :out_of_budget }
     path.push(Turn { fork, node })
-    fork = Fork.new(evaluation, ready, limit, positions)
+    fork = Fork.new(evaluation, ready, target, positions)
   }
 
-  proof path_is_an_order(@graph, path, evaluation.state(), limit)
+  proof path_is_an_order(@graph, path, evaluation.state(), target)
   :found(path.map(turn => turn.node))
 }
 
 fn Fork.new(
   evaluation: Evaluation,
   take ready: List<NodeId>,
-  limit: Int,
+  target: Int,
   positions: [Size],
 ) -> Fork {
   spec graph = evaluation.graph
   spec done = evaluation.state()
   proved require lists_ready(graph, done, ready) and positions.size == graph.nodes.size
-  claim result.ready == old ready and misses_nothing(graph, done, result.untried, limit)
-  claim all_fit(graph, done, result.untried, limit) and result.length() == result.ready.size
+  claim result.ready == old ready and misses_nothing(graph, done, result.untried, target)
+  claim all_fit(graph, done, result.untried, target) and result.length() == result.ready.size
 
-  proof optimality.finishes_by_some_node(graph, done, limit)
+  proof optimality.finishes_by_some_node(graph, done, target)
   var untried = List<NodeId>()
   for at, node in ready {
     invariant every other in ready[..at] {
-      if fits(graph, done, other, limit) { untried.has(other) }
+      if fits(graph, done, other, target) { untried.has(other) }
     }
 
-    if evaluation.memory_to_run(node) > limit { continue }
+    if evaluation.memory_to_run(node) > target { continue }
 
     // If a node fits and releases as much as it makes, running it now can only lower what's held
     // later. So if any order works from here, one that starts with that node does.
     if evaluation.growth(node) <= 0 {
-      proof optimality.free_run_does_no_harm(graph, done, node, limit)
+      proof optimality.free_run_does_no_harm(graph, done, node, target)
       return Fork { ready, untried: [node] }
     }
 

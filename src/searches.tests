@@ -18,7 +18,7 @@ test "the dead ends that are kept never take more words than the budget has" {
   expect search.dead_ends.size * 2 <= budget - search.budget.left
 }
 
-test "a guide that's within the limit is found with no dead ends" {
+test "a guide that's within the target is found with no dead ends" {
   graph = graph_of(random_jobs(1, 100))
   var search = Search.new(graph, 1_000_000)
   expect search.find_order(graph.total_size, order_as_added(graph)) is :found(_)

@@ -1,17 +1,18 @@
 part of searches
 
-spec fn are_dead_ends(graph: Graph, sets: Set<NodeSet>, limit: Int) -> Bool {
+spec fn are_dead_ends(graph: Graph, sets: Set<NodeSet>, target: Int) -> Bool {
   every set in sets {
-    set.has_room_for(graph.nodes.size) and not can_finish(graph, set.flags(graph.nodes.size), limit)
+    set.has_room_for(graph.nodes.size)
+      and not can_finish(graph, set.flags(graph.nodes.size), target)
   }
 }
 
-proof fn dead_ends_stay_dead(graph: Graph, sets: Set<NodeSet>, limit: Int, lower: Int) {
-  require are_dead_ends(graph, sets, limit) and lower <= limit
+proof fn dead_ends_stay_dead(graph: Graph, sets: Set<NodeSet>, target: Int, lower: Int) {
+  require are_dead_ends(graph, sets, target) and lower <= target
   claim are_dead_ends(graph, sets, lower)
 
   prove every set in sets { not can_finish(graph, set.flags(graph.nodes.size), lower) } by {
-    optimality.more_room_does_no_harm(graph, set.flags(graph.nodes.size), lower, limit)
+    optimality.more_room_does_no_harm(graph, set.flags(graph.nodes.size), lower, target)
   }
 }
 
@@ -23,24 +24,24 @@ spec fn lists_ready(graph: Graph, done: [Bool], nodes: [NodeId]) -> Bool {
   }
 }
 
-spec fn all_fit(graph: Graph, done: [Bool], nodes: [NodeId], limit: Int) -> Bool {
+spec fn all_fit(graph: Graph, done: [Bool], nodes: [NodeId], target: Int) -> Bool {
   require done.size == graph.nodes.size
 
-  every node in nodes { fits(graph, done, node, limit) }
+  every node in nodes { fits(graph, done, node, target) }
 }
 
 // If there's work left and a way to finish it, one such way starts with one of these nodes.
-spec fn misses_nothing(graph: Graph, done: [Bool], nodes: [NodeId], limit: Int) -> Bool {
+spec fn misses_nothing(graph: Graph, done: [Bool], nodes: [NodeId], target: Int) -> Bool {
   require done.size == graph.nodes.size
 
-  if done.has(false) and can_finish(graph, done, limit) {
-    any node in nodes { can_finish_via(graph, done, node, limit) }
+  if done.has(false) and can_finish(graph, done, target) {
+    any node in nodes { can_finish_via(graph, done, node, target) }
   }
 }
 
-// The path runs just the nodes that are done, within the limit. At each turn, the search has ruled
+// The path runs just the nodes that are done, within the target. At each turn, the search has ruled
 // out all but the untried nodes and the one that it ran.
-spec fn leads_to(graph: Graph, path: [Turn], done: [Bool], limit: Int) -> Bool {
+spec fn leads_to(graph: Graph, path: [Turn], done: [Bool], target: Int) -> Bool {
   require done.size == graph.nodes.size
   decreases path.size
   claim if result { done.count(flag => flag) == path.size }
@@ -49,23 +50,23 @@ spec fn leads_to(graph: Graph, path: [Turn], done: [Bool], limit: Int) -> Bool {
   if not (graph.is_node(turn.node) and done[turn.node]) { return false }
   before = done.with_item_at(turn.node, false)
   lists_ready(graph, before, turn.fork.ready)
-    and fits(graph, before, turn.node, limit)
-    and all_fit(graph, before, turn.fork.untried, limit)
-    and misses_nothing(graph, before, turn.fork.untried + [turn.node], limit)
-    and leads_to(graph, path[..path.size - 1], before, limit)
+    and fits(graph, before, turn.node, target)
+    and all_fit(graph, before, turn.fork.untried, target)
+    and misses_nothing(graph, before, turn.fork.untried + [turn.node], target)
+    and leads_to(graph, path[..path.size - 1], before, target)
 }
 
-proof fn path_is_an_order(graph: Graph, path: [Turn], done: [Bool], limit: Int) {
-  require done.size == graph.nodes.size and limit >= 0 and leads_to(graph, path, done, limit)
+proof fn path_is_an_order(graph: Graph, path: [Turn], done: [Bool], target: Int) {
+  require done.size == graph.nodes.size and target >= 0 and leads_to(graph, path, done, target)
   decreases path.size
 
   spec order = path.map(turn => turn.node)
   claim orders.is_valid_start(graph, order) and done == memory.flags_of(graph, order)
-  claim memory.peak_of(graph, order) <= limit
+  claim memory.peak_of(graph, order) <= target
 
   if path.last() is some(last) {
     spec earlier = path[..path.size - 1]
-    path_is_an_order(graph, earlier, done.with_item_at(last.node, false), limit)
+    path_is_an_order(graph, earlier, done.with_item_at(last.node, false), target)
     prove order == earlier.map(turn => turn.node) + [last.node]
   }
 }
