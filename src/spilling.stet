@@ -13,13 +13,35 @@ import ./promises { is_right_within }
 import ./value_queues { Rank, ValueQueue }
 import ./value_sets { ValueSet }
 
-// Which value to put out first.
-type Rule = needed_latest | smallest | least_size_per_wait | largest_among(Set<Trip>)
+// Which value someone who was planning by hand might put out first. A tie in traffic goes to the
+// earlier rule.
+type HandRule = needed_latest | smallest | least_size_per_wait
+
+// An order is gone through twice for each hand rule. The second pass has the trips that the first
+// one made, and only takes those that are needed.
+type Pass = by_hand(HandRule) | dropping_needless(Set<Trip>)
 
 // A value's stay in storage, named by the position in the order of the use that it's loaded for.
 data Trip { value: NodeId, next_use: Size }
 
-// A tie in traffic goes to the earlier rule.
+fn HandRule.rank(self, size: Size, last_use: Size, next_use: Size) -> Rank {
+  match self {
+    :needed_latest => Rank.highest_first(next_use)
+    :smallest => Rank.lowest_first(size)
+    :least_size_per_wait => Rank.lowest_first(size, per: next_use - last_use)
+  }
+}
+
+fn Pass.rank(self, trip: Trip, size: Size, last_use: Size) -> Rank {
+  match self {
+    :by_hand(rule) => rule.rank(size, last_use, trip.next_use)
+    :dropping_needless(trips) if trips.has(trip) => Rank.highest_first(size)
+    // The first pass's trips make enough room, so a value that ranks behind them all stays.
+    :dropping_needless(_) => Rank.behind_highest_first()
+  }
+}
+
+// The lightest of the hand rules' plans.
 pub fn fit(graph: Graph, order: [NodeId], limit: Int) -> LimitedPlan {
   proved require is_valid_order(graph, order) and is_enough(graph, limit)
   claim is_right_within(graph, limit, result) and result.order == order and not result.is_optimal
@@ -27,9 +49,12 @@ pub fn fit(graph: Graph, order: [NodeId], limit: Int) -> LimitedPlan {
   claim terminates
 
   uses = Uses.new(graph, order)
-  var best = follow_without_waste(graph, order, limit, uses, :needed_latest)
-  best = lighter(best, follow_without_waste(graph, order, limit, uses, :smallest))
-  lighter(best, follow_without_waste(graph, order, limit, uses, :least_size_per_wait))
+  var best = follow_without_waste(graph, order, limit, uses, HandRule.all[0])
+  for rule in HandRule.all[1..] {
+    best = lighter(best, follow_without_waste(graph, order, limit, uses, rule))
+  }
+
+  best
 }
 
 // A rule can put out a small value, and then a larger one that would have been enough. So this
@@ -41,14 +66,14 @@ fn follow_without_waste(
   order: [NodeId],
   limit: Int,
   uses: Uses,
-  rule: Rule,
+  rule: HandRule,
 ) -> LimitedPlan {
   proved require is_valid_order(graph, order) and is_enough(graph, limit)
   proved require uses.positions.size == graph.nodes.size
   claim is_right_within(graph, limit, result) and result.order == order and not result.is_optimal
 
-  trips = trips_in(follow(graph, order, limit, uses, rule))
-  follow(graph, order, limit, uses, :largest_among(trips))
+  trips = trips_in(follow(graph, order, limit, uses, :by_hand(rule)))
+  follow(graph, order, limit, uses, :dropping_needless(trips))
 }
 
 fn trips_in(plan: LimitedPlan) -> Set<Trip> {
@@ -66,7 +91,7 @@ pub fn lighter(take first: LimitedPlan, take second: LimitedPlan) -> LimitedPlan
   if second.traffic() < first.traffic() { second } else { first }
 }
 
-fn follow(graph: Graph, order: [NodeId], limit: Int, uses: Uses, rule: Rule) -> LimitedPlan {
+fn follow(graph: Graph, order: [NodeId], limit: Int, uses: Uses, pass: Pass) -> LimitedPlan {
   proved require is_valid_order(graph, order) and is_enough(graph, limit)
   proved require uses.positions.size == graph.nodes.size
   claim is_right_within(graph, limit, result) and result.order == order and not result.is_optimal
@@ -93,7 +118,7 @@ fn follow(graph: Graph, order: [NodeId], limit: Int, uses: Uses, rule: Rule) -> 
 
     // Only these values can have stopped being needed.
     proof memory.only_inputs_stop_being_needed(graph, done, node)
-    release_or_queue(edit ledger, edit idle, graph.nodes[node].inputs + [node], at, uses, rule)
+    release_or_queue(edit ledger, edit idle, graph.nodes[node].inputs + [node], at, uses, pass)
   }
 
   load_requests(edit ledger)
@@ -171,7 +196,7 @@ fn release_or_queue(
   values: [NodeId],
   at: Size,
   uses: Uses,
-  rule: Rule,
+  pass: Pass,
 ) {
   spec graph = old ledger.evaluation.graph
   proved require are_ascending(values, 0, graph.nodes.size)
@@ -188,7 +213,7 @@ fn release_or_queue(
       trip = Trip { value, next_use: uses.next_after(value, at) }
       idle.add(
         value,
-        rule.rank(trip, ledger.evaluation.graph.nodes[value].output_size, last_use: at),
+        pass.rank(trip, ledger.evaluation.graph.nodes[value].output_size, last_use: at),
       )
     } else {
       ledger.release(value)
@@ -246,16 +271,6 @@ spec fn has_loaded(before: Ledger, after: Ledger, values: [NodeId]) -> Bool {
     and every value, flag in before.memory.flags {
       after.memory.flags[value] == (flag or values.has(value))
     }
-}
-
-// The lowest rank goes first.
-fn Rule.rank(self, trip: Trip, size: Size, last_use: Size) -> Rank {
-  match self {
-    :needed_latest => Rank { numerator: -trip.next_use }
-    :smallest => Rank { numerator: size }
-    :least_size_per_wait => Rank { numerator: size, denominator: trip.next_use - last_use }
-    :largest_among(trips) => Rank { numerator: if trips.has(trip) { -size } else { 1 } }
-  }
 }
 
 // For each value, the positions in the order of the nodes that read it, in ascending order.

@@ -1,16 +1,14 @@
-import ../tests/support/limit_model { HandRule, refusal, traffic_by_hand }
+import ../tests/support/limit_model { refusal, traffic_by_hand }
 import ../tests/support/model { graph_of }
 import ../tests/support/random_graphs { random_loop, random_order }
-
-const rules: List<Rule> = [:needed_latest, :smallest, :least_size_per_wait]
 
 test "before needless trips are dropped, each rule moves just what it would by hand" {
   for seed in 0..500 {
     jobs = random_loop(seed)
     (graph, order, limit) = (graph_of(jobs), random_order(jobs, seed), refusal(jobs).least_limit)
     uses = Uses.new(graph, order)
-    expect rules.map(rule => follow(graph, order, limit, uses, rule).traffic())
-      == HandRule.all.map(rule => i128(traffic_by_hand(jobs, order, limit, rule)))
+    expect HandRule.all.map(rule => follow(graph, order, limit, uses, :by_hand(rule)).traffic())
+      == limit_model.HandRule.all.map(rule => i128(traffic_by_hand(jobs, order, limit, rule)))
   }
 }
 
@@ -19,7 +17,7 @@ test "a later rule's plan is only taken if it has less traffic" {
     jobs = random_loop(seed)
     (graph, order, limit) = (graph_of(jobs), random_order(jobs, seed), refusal(jobs).least_limit)
     uses = Uses.new(graph, order)
-    candidates = rules.map(rule => follow_without_waste(graph, order, limit, uses, rule))
+    candidates = HandRule.all.map(rule => follow_without_waste(graph, order, limit, uses, rule))
     expect fit(graph, order, limit) == candidates.min_by(plan => plan.traffic())
   }
 }

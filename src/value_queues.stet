@@ -19,6 +19,16 @@ pub type ValueQueue {
 // A fraction, whose denominator is above 0. Ranks are compared exactly.
 pub data Rank { numerator: Int, denominator: Int = 1 }
 
+pub fn Rank.lowest_first(amount: Size, per: Int = 1) -> Rank {
+  Rank { numerator: amount, denominator: per }
+}
+
+// The queue gives the lowest rank first, so the amount is negated.
+pub fn Rank.highest_first(amount: Size) -> Rank { Rank { numerator: -amount } }
+
+// No rank from `highest_first` is above 0, so this comes after them all.
+pub fn Rank.behind_highest_first() -> Rank { Rank { numerator: 1 } }
+
 data Entry { rank: Rank, value: NodeId }
 
 spec fn has_entry(entries: [Entry], value: NodeId, rank: Rank) -> Bool {
