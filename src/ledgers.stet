@@ -7,7 +7,7 @@ import ./limited_replays {
   Replay, after_release, after_run, loads_come_last, node_of, replay, reports,
 }
 import ./memory { is_ready, size_fits }
-import ./plans { flagged }
+import ./plans { flagged, track_peak }
 import ./replays { lists }
 import ./value_sets { ValueSet }
 
@@ -96,7 +96,7 @@ pub fn Ledger.run(edit self, node: NodeId) {
   @order.push(node)
   @memory.add(node)
   in_use = @memory.total_size + @evaluation.graph.nodes[node].scratch_size
-  if @peak_step is none or in_use > @peak { (@peak, @peak_step) = (in_use, @steps.size) }
+  track_peak(edit @peak, edit @peak_step, in_use, step: @steps.size)
   @steps.push(:run(node))
 }
 
@@ -147,8 +147,7 @@ pub fn Ledger.load(edit self, value: NodeId) {
 
   @memory.add(value)
   @total_read += @evaluation.graph.nodes[value].output_size
-  in_use = @memory.total_size
-  if @peak_step is none or in_use > @peak { (@peak, @peak_step) = (in_use, @steps.size) }
+  track_peak(edit @peak, edit @peak_step, @memory.total_size, step: @steps.size)
   @steps.push(:load(value))
 }
 
