@@ -7,8 +7,8 @@ import ./limited_replays {
   Replay, after_release, after_run, loads_come_last, node_of, replay, reports,
 }
 import ./memory { is_ready, size_fits }
-import ./plans { flagged, track_peak }
-import ./replays { lists }
+import ./node_flags { flagged, lists }
+import ./plans { track_peak }
 import ./value_sets { ValueSet }
 
 pub type Ledger {

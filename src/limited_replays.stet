@@ -7,9 +7,10 @@ import ./graphs { Graph, NodeId }
 import ./limited_plans { LimitedPlan, LimitedStep, are_same_steps, is_unmoved }
 import ./limits { is_enough }
 import ./memory { size_of }
+import ./node_flags { lists }
 import ./orders { is_valid_order }
 import ./plans { Plan, Step }
-import ./replays { lists }
+import ./replays
 
 // The plan runs every node once, in steps that are all sound, and ends with just the requested
 // outputs in memory. What it reports is what a replay finds.

@@ -3,8 +3,9 @@
 import ./evaluations { Evaluation }
 import ./graphs { Graph, NodeId }
 import ./memory
+import ./node_flags { flagged, lists }
 import ./orders { OrderError, check_order, is_first_mistake, is_valid_order }
-import ./replays { Replay, after_run, lists, loses_nothing, replay, replays_as_reported }
+import ./replays { Replay, after_run, loses_nothing, replay, replays_as_reported }
 
 pub type Step = run(NodeId) | release(NodeId)
 
@@ -124,15 +125,4 @@ fn alive_after(graph: Graph, steps: [Step]) -> List<NodeId> {
   }
 
   flagged(is_alive)
-}
-
-pub fn flagged(flags: [Bool]) -> List<NodeId> {
-  claim lists(result, flags)
-
-  var values = List<NodeId>()
-  for value in 0..flags.size {
-    if flags[value] { values.push(value) }
-  }
-
-  values
 }

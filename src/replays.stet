@@ -2,8 +2,9 @@
 
 part proofs/replays
 
-import ./graphs { Graph, NodeId, are_ascending }
+import ./graphs { Graph, NodeId }
 import ./memory
+import ./node_flags { lists }
 import ./orders { is_valid_order }
 import ./plans { Plan, Step }
 
@@ -38,11 +39,6 @@ pub spec fn loses_nothing(graph: Graph, steps: [Step]) -> Bool {
         }
     }
   }
-}
-
-// The ids are those that are flagged, in ascending order.
-pub spec fn lists(ids: [NodeId], flags: [Bool]) -> Bool {
-  are_ascending(ids, 0, flags.size) and every id, flag in flags { ids.has(id) == flag }
 }
 
 pub spec data Replay {

@@ -7,8 +7,8 @@ import ./limited_plans { LimitedPlan }
 import ./limited_replays { holds_what_is_needed, is_finished }
 import ./limits { is_enough }
 import ./memory
+import ./node_flags { flagged }
 import ./orders { is_valid_order }
-import ./plans { flagged }
 import ./promises { is_right_within }
 import ./value_queues { Rank, ValueQueue }
 import ./value_sets { ValueSet }
