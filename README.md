@@ -1,8 +1,16 @@
 # lowmem
 
-Orders the nodes of a computation graph so that few intermediate results are alive at once, and says exactly when each can be released. If no order fits your memory limit, it also says what to move to storage, and when. It only plans: your program runs the steps.
+This is a Stet package for programs that work through a graph of steps, such as a pipeline of image filters or the parts of a report. The order of the work decides how much has to be held in memory. The package finds an order that holds little at once, and says exactly when each result can be released. If that order doesn't fit your memory limit, it also says what to move to storage, and when. It only makes the plan, and your program carries it out.
 
-Add it with `stet add PATH_TO_THIS_FOLDER local/lowmem`, and then:
+## How memory is counted
+
+Each piece of work is a **node**. It reads the outputs of earlier nodes, which are its **inputs**, and makes one output, which is called a **value**. You give the size of that output, and of any **scratch space** that the node needs only while it runs, in any unit that you like. You also **request** the outputs that you want to have at the end. Every node runs once, even if nothing requested depends on it, since it may be there for its effect.
+
+A value is **alive** from when its node starts until the last node that reads it has finished, or to the end if you requested it. While a node runs, the memory in use is its scratch space plus every value that's alive. So its inputs and its output all count at once, and it can't write its output over an input. A plan's **peak** is the most memory that's ever in use.
+
+## Planning an order
+
+In your own project, add the package with `stet add PATH_TO_THIS_FOLDER local/lowmem`. Then save this program as src/main.stet, and run it with `stet run src/main.stet`.
 
 ```stet
 import local/lowmem
@@ -28,11 +36,15 @@ fn main() {
 }
 ```
 
-demo/main.stet is a longer example, with named nodes. Build it with `stet build demo/main.stet -o tmp/demo`.
+A plan is called **optimal** when a search has shown that no order has a lower peak.
 
-## With a memory limit
+A longer example, with named nodes, is in demo/main.stet. Run it from this folder with `stet run demo/main.stet`.
 
-A plan for a limit has three more kinds of step. This program carries one out, with a Map that stands in for a disk:
+## Planning within a memory limit
+
+To stay within a limit, a plan can put a value out of memory until it's needed, so it has three more kinds of step. A **spill** writes a value to storage and frees its memory. A **load** reads it back. An **eviction** frees the memory of a value that already has a stored copy. A value that's only in storage doesn't count toward the peak. A plan's **traffic** is the size of all that it writes, plus all that it reads, and the package tries to keep that low.
+
+This program carries out such a plan, with a Map that stands in for a disk.
 
 ```stet
 import local/lowmem
@@ -80,6 +92,8 @@ fn read_from(place: Map<Int, Text>, value: Int) -> Text {
 ```
 
 Requested outputs are all in memory at the end. One that was spilled still has its stored copy, which is yours to delete.
+
+A limit can't be met if it's below one node's inputs, output and scratch space together, or below all the requested outputs together. The `LimitError` has the `least_limit` that would work, and what it's `needed_by`: the lowest `:node(id)` that needs that much, or else `:requested_outputs`.
 
 ## Starting loads early
 
@@ -143,29 +157,46 @@ The peak can rise as far as the limit, and `peak`, `peak_step` and `alive_at_pea
 | `improve_within(graph, order, limit, budget, early_loads)` | Like `improve`, within a limit. If values have to be moved, it keeps your order unless it finds one with less traffic. It fails if your order isn't valid, or else if the limit can't be met. |
 | `plan_in_order_within(graph, order, limit, early_loads)` | Like `plan_in_order`, within a limit. It fails in the same ways. |
 
-Each size and budget is a `Size`, from 0 to 2^56. Passing any other number panics in your code, before the call, so check one from outside with `Size.of`. For no limit on the search, pass `Size.largest()`. A memory limit can be any Int. `early_loads` is false unless you pass it.
+Since inputs are added first, a graph can't have a cycle. If your nodes come in any order, sort them with `dependency_order` from Stet's `graph` package.
+
+The budget limits the search for a lower peak, as the next section explains, and you can leave it out. Each size and budget is a `Size`, from 0 to 2^56. Passing any other number panics in your code, before the call, so check one from outside with `Size.of`. A memory limit can be any Int. `early_loads` is false unless you pass it.
 
 A `Plan` has the `steps`, the `order` that they run the nodes in, the `peak`, the `peak_step` that first reaches it, the values that are `alive_at_peak`, and `is_optimal`.
 
 The calls with a limit return a `LimitedPlan`, whose steps are `LimitedStep`s. It has the same fields, which count only what's in memory, and its `peak_step` may be a load. It also has `total_written` and `total_read`, which are i128s and add up to its `traffic()`, and `peak_storage`, the most storage in use at once. If the plan without the limit fits, you get that plan, with nothing moved. Any other isn't called optimal.
 
-A limit can't be met if it's below one node's inputs, output and scratch space together, or below all the requested outputs together. The `LimitError` has the `least_limit` that would work, and what it's `needed_by`: the lowest `:node(id)` that needs that much, or else `:requested_outputs`.
+## Choosing a budget
 
-While a node runs, the memory in use is its output, its scratch space, and every earlier output that's requested or has a consumer that hasn't finished. Every node runs once, even if nothing requested depends on it. Since inputs are added first, a graph can't have a cycle. If your nodes come in any order, sort them with `dependency_order` from Stet's `graph` package.
+The package first tries a few quick orders, and then searches for a lower peak until it has ruled one out or used up its **budget**. The budget counts the nodes and edges that the search looks at, and not time or bytes. If it runs out, you get the best order so far, and `is_optimal` is false.
 
-## How it plans
-
-It tries your order, the order in which the nodes were added and a depth-first order, and two greedy orders that are guided by each of those. It also tries working on demand, which takes the nodes that nothing reads, lowest id first, and before it runs a node, computes each input that hasn't run yet, lowest id first, in the same way. Then an exact search looks for a lower peak, until it has ruled one out or used up its budget. If the budget runs out, you get the best order so far, and `is_optimal` is false.
-
-The budget counts the nodes and edges that the search looks at. The default of 10 million takes about 0.1 to 0.3 s and 10 to 60 MB, or up to about 320 MB if thousands of nodes are ready at once. Time and memory both grow in step with it. The default usually settles a graph of 30 nodes, unless most of them are ready at once, and a much larger one if it's narrow or one node sets its peak. It can't pay to go through a whole order of more than about 25,000 nodes, so there the search never improves on the other orders. The other orders aren't counted, and take up to about a second for 100,000 nodes and 15 s for a million. bench/main.stet measures the times.
-
-If that plan is over your limit, it fits your order, the order as added, the one that it found and the best one from before the search, and takes the one with the least traffic. A tie goes to the earlier of those. To fit an order, it puts out values just before a run that wouldn't fit. It tries three rules, which pick the value that's next needed latest, the smallest, and the one with the least size per run of its wait, from its last use to its next. It drops each rule's needless trips, and takes the best result. That needn't be the least traffic possible. The budget doesn't count this work, which usually adds up to about a second for 100,000 nodes and 15 s for a million. It can take four or five times as long if all four orders differ and nearly every value is moved. Early loads take one more pass over the chosen plan, which adds about 0.3 s for a million.
+- **Start with the default of 10 million.** It usually finds an optimal plan for a graph of 30 nodes, unless most of them are ready to run at once. It can do that for a much larger graph if it's narrow, or if one node sets its peak.
+- **Raise it if the plan isn't optimal and you can afford more.** The default takes about 0.1 to 0.3 s and 10 to 60 MB, or up to about 320 MB if thousands of nodes are ready at once. Time and memory both grow in step with the budget. For no limit on the search, pass `Size.largest()`.
+- **Don't count on the search for a large graph.** The default can't pay to go through a whole order of more than about 25,000 nodes, so there it never improves on the quick orders, and a plan may move values though some order would fit.
+- **Pass 0 to turn the search off.** You then get the best of the quick orders.
 
 ## What isn't promised
 
 - **A plan that isn't called optimal can be far above the lowest peak, even on a small graph.** One pipeline of 89 nodes gets 387 with the default budget, where 212 would do. To guard against that, supply an order of your own to `improve` or `improve_within`, whose plan is never worse than yours.
+- **Traffic needn't be the least possible,** since the package only tries a few orders, and three rules for each.
 - **A higher limit can give more traffic.** One kept order of seven nodes has traffic of 18 with a limit of 11, and 24 with a limit of 12. A plan for a lower limit also fits yours, so you can try a few.
 - **Of two budgets above 0, the larger may give more traffic,** since the search only looks for a lower peak. Neither gives more than a budget of 0.
+
+## How it plans
+
+**It chooses an order.** The quick orders are your order, the order in which the nodes were added, a depth-first order, two greedy orders that are guided by each of those, and working on demand. Working on demand takes the nodes that nothing reads, lowest id first. Before it runs a node, it computes each input that hasn't run yet, lowest id first, in the same way. The search then starts from the best of these.
+
+**If that order is over your limit, it fits up to four orders into the limit,** and takes the one with the least traffic. They are your order, the order as added, the order from the search and the best quick order. A tie goes to the earlier of those.
+
+**To fit an order, it puts out values** just before a run that wouldn't fit. It tries three hand rules, which pick the value that's next needed latest, the smallest, and the one with the least size per run of its wait, from its last use to its next. It drops each rule's needless trips to storage, and takes the best result.
+
+The budget only limits the search. The rest of the work is done whatever the budget is, and takes about this long:
+
+| Work | 100,000 nodes | A million nodes |
+|-|-|-|
+| Trying the quick orders, and finding a lower bound for the peak | Up to 1 s | Up to 15 s |
+| Fitting a limit | Usually up to 1 s | Usually up to 15 s |
+
+Fitting a limit can take four or five times as long if all four orders differ and nearly every value is moved. Early loads take one more pass over the chosen plan, which adds about 0.3 s for a million nodes. The program in bench/main.stet measures these times.
 
 ## What's proved
 
@@ -183,7 +214,7 @@ These hold for any graph, order, limit and budget.
 - No call panics, and the six that make plans always end. They can't read the clock or anything else outside their arguments.
 - The graph holds the sizes, inputs and requests that you gave it. A refused `add` or `request` leaves it as it was, and names an id of yours that isn't in the graph, or else says that the sizes are too large.
 
-With a limit, whether or not loads are early:
+These hold with a limit, whether or not loads are early.
 
 - No step uses more memory than the limit. Replaying the steps gives exactly the reported peak, its step, the values in memory then, the totals written and read, and the most storage in use.
 - No value is lost. Each is in memory when it's read or spilled, and has a stored copy when it's loaded or evicted. A value that has a stored copy isn't spilled again. Every requested output is in memory at the end.
@@ -197,16 +228,18 @@ With a limit, whether or not loads are early:
 
 **Where the proofs stop.** They don't cover running out of memory, and they rely on the claims of Stet's standard library, such as its sorts'. No limit is proved on time or bytes, or on any work outside the search. Nor is it proved how far a budget goes, since the proofs only say the least that a move costs.
 
-The claims are in lowmem.stet, proved.stet, src/searches.stet, src/budgets.stet and src/graphs.stet, and their terms are defined in src/replays.stet, src/limited_replays.stet, src/limits.stet, src/loading.stet, src/memory.stet, src/orders.stet and src/optimality.stet.
+The claims are in lowmem.stet, proved.stet, src/planner.stet, src/searches.stet, src/budgets.stet and src/graphs.stet. To look up their terms, start from src/promises.stet.
 
-**Only tested:**
+## What's only tested
 
 - The search finishes on most small graphs, and its memory stays within about 32 bytes for each unit of the budget.
 - A plan is no worse than the greedy and depth-first orders, and those are good ones.
 - The package's on-demand order is the one that "How it plans" describes.
-- Little is moved: no trip to storage is needless, and traffic is no more than under any of the three rules in "How it plans". The proofs only compare the package's plans with each other.
+- Little is moved: no trip to storage is needless, and traffic is no more than under any of the three hand rules in "How it plans". The proofs only compare the package's plans with each other.
 - Releases come before spills and evictions, and a load comes just before the run that reads it, or at the end.
 - Early loads move at all, and each comes one run sooner exactly when there's room.
 - You only have to wait for a read before a run that reads the value, or at the end.
 
-Times are only measured. The tests compare plans with a slow model that tries every choice, on random graphs of up to 12 nodes, and with one that replays a limit's steps, follows the three rules and tries moving each load, on up to 24, and on loops of up to 35. A script plans graphs of up to 300,000. Another releases two programs that import the package, one of them under `must not panic` and `must terminate`. slow/importers_with_a_limit.sh does the same with a limit, and has to be run by hand.
+Times are only measured. The tests compare plans with two slow models. One tries every order, on random graphs of up to 12 nodes. The other replays a limit's steps, follows the three hand rules and tries moving each load, on random graphs of up to 24 nodes. It also checks the steps and the traffic of loops of up to 35 nodes.
+
+One script plans graphs of up to 300,000 nodes. Another releases two programs that import the package, one of them under `must not panic` and `must terminate`. slow/importers_with_a_limit.sh does the same with a limit, and has to be run by hand.
