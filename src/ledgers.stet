@@ -8,7 +8,6 @@ import ./limited_replays {
 }
 import ./memory { is_ready, size_fits }
 import ./node_flags { flagged, lists }
-import ./plans { track_peak }
 import ./value_sets { ValueSet }
 
 pub type Ledger {
@@ -149,6 +148,11 @@ pub fn Ledger.load(edit self, value: NodeId) {
   @total_read += @evaluation.graph.nodes[value].output_size
   track_peak(edit @peak, edit @peak_step, @memory.total_size, step: @steps.size)
   @steps.push(:load(value))
+}
+
+// A run or a load sets the peak if it's the first, or if it uses more memory than any before it.
+fn track_peak(edit peak: Int, edit peak_step: Size?, in_use: Int, step: Size) {
+  if peak_step is none or in_use > peak { (peak, peak_step) = (in_use, step) }
 }
 
 pub fn Ledger.into_plan(take self) -> LimitedPlan {

@@ -37,37 +37,35 @@ fn fit_lightest(graph: Graph, candidates: [List<NodeId>], limit: Int) -> Limited
   proved require not candidates.is_empty() and is_enough(graph, limit)
   proved require every order in candidates { is_valid_order(graph, order) }
   claim is_right_within(graph, limit, result) and not result.is_optimal
-  claim is_lightest(graph, candidates, limit, result)
+  claim candidates.has(result.order) and fit(graph, result.order, limit) returns _
+  claim every at, order in candidates {
+    if fit(graph, order, limit) returns other {
+      wins_over(result, other, earlier: candidates[..at])
+    }
+  }
 
   var best = fit(graph, candidates[0], limit)
-  for at in 1..candidates.size {
+  for next in 1..candidates.size {
     invariant is_right_within(graph, limit, best) and not best.is_optimal
-    invariant is_lightest(graph, candidates[..at], limit, best)
+    invariant candidates[..next].has(best.order) and fit(graph, best.order, limit) returns _
+    invariant every at, tried in candidates[..next] {
+      if fit(graph, tried, limit) returns other {
+        wins_over(best, other, earlier: candidates[..at])
+      }
+    }
 
-    order = candidates[at]
-    if not candidates[..at].has(order) { best = lighter(best, fit(graph, order, limit)) }
+    order = candidates[next]
+    if not candidates[..next].has(order) { best = lighter(best, fit(graph, order, limit)) }
   }
 
   best
 }
 
-// The plan is what `fit` gives for one of the orders. None gives less traffic, and each earlier one
-// gives more.
-spec fn is_lightest(
-  graph: Graph,
-  candidates: [List<NodeId>],
-  limit: Int,
-  plan: LimitedPlan,
-) -> Bool {
-  require is_enough(graph, limit) and every order in candidates { is_valid_order(graph, order) }
-
-  candidates.has(plan.order) and every at, order in candidates {
-    fit(graph, order, limit) returns _
-      and moves_no_more(plan, fit(graph, order, limit))
-      and (if order == plan.order { plan == fit(graph, order, limit) })
-      and (candidates[..at + 1].has(plan.order)
-        or not moves_no_more(fit(graph, order, limit), plan))
-  }
+// The plan is the other one, or has less traffic, or ties with it in an order that came earlier.
+spec fn wins_over(plan: LimitedPlan, other: LimitedPlan, earlier: [List<NodeId>]) -> Bool {
+  moves_no_more(plan, other)
+    and (if plan.order == other.order { plan == other })
+    and (plan.order == other.order or earlier.has(plan.order) or not moves_no_more(other, plan))
 }
 
 pub fn with_nothing_moved(graph: Graph, take unlimited: Plan) -> LimitedPlan {

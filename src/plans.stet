@@ -56,7 +56,7 @@ pub fn schedule(graph: Graph, order: [NodeId]) -> Plan fails OrderError {
     }
 
     in_use = evaluation.memory_to_run(node)
-    track_peak(edit peak, edit peak_step, in_use, step: steps.size)
+    if peak_step is none or in_use > peak { (peak, peak_step) = (in_use, steps.size) }
     evaluation.run(node)
     spec earlier = steps
     steps.push(:run(node))
@@ -71,11 +71,6 @@ pub fn schedule(graph: Graph, order: [NodeId]) -> Plan fails OrderError {
   proof replays.sound_steps_name_nodes(graph, steps)
   alive_at_peak = if peak_step is some(at) { alive_after(graph, steps[..at + 1]) } else { [] }
   Plan { order, steps, peak, peak_step, alive_at_peak, is_optimal: false }
-}
-
-// A step sets the peak if it's the first, or if it uses more memory than any before it.
-pub fn track_peak(edit peak: Int, edit peak_step: Size?, in_use: Int, step: Size) {
-  if peak_step is none or in_use > peak { (peak, peak_step) = (in_use, step) }
 }
 
 // Adds the releases for the node that has just run. Only its inputs, and its own output if nothing
