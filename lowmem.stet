@@ -155,7 +155,10 @@ pub fn improve_within(
     as_added = fit(graph, order_as_added(graph), limit)
     is_same_or_moves_less(result, fit(graph, order, limit), early_loads)
       and (result.order == order or is_same_or_moves_less(result, as_added, early_loads))
-      and moves_no_more(result, as_added)
+  }
+
+  claim if succeeds and improve(graph, order, budget).peak > limit {
+    moves_no_more(result, fit(graph, order_as_added(graph), limit))
       and moves_no_more(result, fit(graph, improve(graph, order, budget).order, limit))
   }
 
