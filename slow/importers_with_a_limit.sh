@@ -2,24 +2,13 @@
 # Like test/importers.sh, for the calls with a limit. Run it from the package's top.
 set -eu
 
-package=$PWD
-project=$(mktemp -d)
-trap 'rm -rf "$project"' EXIT
+. test/importer_setup.sh
 
-stet new "$project" tool empty
-cd "$project"
-rm -f src/main.tests
-stet add "$package" local/lowmem
-
-readme_example() {
-  awk -v wanted="$1" '/^```/ { inside = /stet/ && ++count == wanted; next } inside' "$package/README.md"
-}
-
-readme_example 2 > src/main.stet
+use_readme_example 'Planning within a memory limit'
 stet release
-readme_example 3 > src/main.stet
+use_readme_example 'Starting loads early'
 stet release
-stet run src/main.stet | grep -Fx 'run 0, run 1, start reading 0, run 2, wait for 0, run 3'
+expect_line 'run 0, run 1, start reading 0, run 2, wait for 0, run 3'
 
 # This one makes all three calls and asks for the most, so it fails if any proof doesn't carry over.
 cat > src/main.stet <<'END'
@@ -45,11 +34,11 @@ fn main() {
 }
 END
 stet release
-stet run src/main.stet | grep -Fx 'traffic 20'
+expect_line 'traffic 20'
 
 # The same program, asking for early loads.
 sed 's/limit),$/limit, early_loads: true),/' src/main.stet > early.stet
 mv early.stet src/main.stet
 test "$(grep -c early_loads src/main.stet)" = 3
 stet release
-stet run src/main.stet | grep -Fx 'traffic 20'
+expect_line 'traffic 20'

@@ -3,26 +3,15 @@
 # a release proves much of the package again, under stricter rules than our own proofs have.
 set -eu
 
-package=$PWD
-project=$(mktemp -d)
-trap 'rm -rf "$project"' EXIT
+. test/importer_setup.sh
 
-stet new "$project" tool empty
-cd "$project"
-rm -f src/main.tests
-stet add "$package" local/lowmem
-
-readme_example() {
-  awk -v wanted="$1" '/^```/ { inside = /stet/ && ++count == wanted; next } inside' "$package/README.md"
-}
-
-readme_example 1 > src/main.stet
+use_readme_example 'Planning an order'
 stet release
-stet run src/main.stet | grep -Fx 'peak 84, alive [0, 2], optimal true'
+expect_line 'peak 84, alive [0, 2], optimal true'
 
 # slow/importers_with_a_limit.sh releases this one.
-readme_example 2 > src/main.stet
-stet run src/main.stet | grep -Fx 'stamp(logo(), shrink(photo())): peak 84, wrote 20, read 20'
+use_readme_example 'Planning within a memory limit'
+expect_line 'stamp(logo(), shrink(photo())): peak 84, wrote 20, read 20'
 
 # This one makes every call that has no limit, and asks for the most, so it fails if any of their
 # proofs doesn't carry over.
@@ -57,4 +46,4 @@ fn main() {
 }
 END
 stet release
-stet run src/main.stet | grep -Fx 'peak 7'
+expect_line 'peak 7'
